@@ -1,0 +1,149 @@
+// Exact fractions of any size, and the rules for rounding one to a whole number.
+import big { Integer }
+
+// A fraction isn't kept in lowest terms, so use `equals` and `is_less` to compare two of them.
+pub type Fraction { numerator: Integer, denominator: Integer }
+  claim @denominator.value() > 0
+
+pub spec fn Fraction.top(self) -> Int { @numerator.value() }
+pub spec fn Fraction.bottom(self) -> Int { @denominator.value() }
+
+// Whether this fraction is the same number as top / bottom.
+pub spec fn Fraction.is_ratio(self, top: Int, bottom: Int) -> Bool {
+  @top() * bottom == top * @bottom()
+}
+
+pub spec fn Fraction.is_at_most(self, other: Fraction) -> Bool {
+  @top() * other.bottom() <= other.top() * @bottom()
+}
+
+pub fn Fraction.new(top: Int, bottom: Int = 1) -> Fraction {
+  require bottom > 0
+  claim result.top() == top and result.bottom() == bottom
+
+  Fraction { numerator: Integer.from_int(top), denominator: Integer.from_int(bottom) }
+}
+
+pub fn Fraction.add(self, other: Fraction) -> Fraction {
+  claim result.is_ratio(
+    @top() * other.bottom() + other.top() * @bottom(),
+    @bottom() * other.bottom(),
+  )
+
+  Fraction {
+    numerator: @numerator.mul(other.denominator).add(other.numerator.mul(@denominator)),
+    denominator: @denominator.mul(other.denominator),
+  }
+}
+
+pub fn Fraction.sub(self, other: Fraction) -> Fraction {
+  claim result.is_ratio(
+    @top() * other.bottom() - other.top() * @bottom(),
+    @bottom() * other.bottom(),
+  )
+
+  Fraction {
+    numerator: @numerator.mul(other.denominator).sub(other.numerator.mul(@denominator)),
+    denominator: @denominator.mul(other.denominator),
+  }
+}
+
+pub fn Fraction.mul(self, other: Fraction) -> Fraction {
+  claim result.is_ratio(@top() * other.top(), @bottom() * other.bottom())
+
+  Fraction {
+    numerator: @numerator.mul(other.numerator),
+    denominator: @denominator.mul(other.denominator),
+  }
+}
+
+pub fn Fraction.div(self, other: Fraction) -> Fraction {
+  require other.sign() > 0
+  claim result.is_ratio(@top() * other.bottom(), @bottom() * other.top())
+
+  Fraction {
+    numerator: @numerator.mul(other.denominator),
+    denominator: @denominator.mul(other.numerator),
+  }
+}
+
+pub fn Fraction.abs(self) -> Fraction {
+  claim result.top() == max(@top(), -@top()) and result.bottom() == @bottom()
+
+  Fraction { numerator: @numerator.abs(), denominator: @denominator }
+}
+
+// Returns -1, 0 or 1.
+pub fn Fraction.sign(self) -> Int { @numerator.sign() }
+
+pub fn Fraction.is_less(self, other: Fraction) -> Bool {
+  claim result == not other.is_at_most(self)
+
+  @compare(other) < 0
+}
+
+pub fn Fraction.equals(self, other: Fraction) -> Bool {
+  claim result == @is_ratio(other.top(), other.bottom())
+
+  @compare(other) == 0
+}
+
+fn Fraction.compare(self, other: Fraction) -> Int {
+  @numerator.mul(other.denominator).compare(other.numerator.mul(@denominator))
+}
+
+pub type Rounding = down | up | nearest | even
+
+// Whether `whole` is what the rule makes of top / bottom, for a positive bottom.
+pub spec fn Rounding.gives(self, whole: Int, top: Int, bottom: Int) -> Bool {
+  excess = whole * bottom - top
+  is_tie = 2 * excess == bottom or 2 * excess == -bottom
+  match self {
+    :down => -bottom < excess <= 0
+    :up => 0 <= excess < bottom
+    :nearest => -bottom < 2 * excess <= bottom
+    :even => -bottom <= 2 * excess <= bottom and (not is_tie or whole % 2 == 0)
+  }
+}
+
+// Multiplies by `scale`, and rounds to a whole number, which has to fit in an Int.
+pub fn Fraction.round(self, scale: Int, rule: Rounding) -> Int {
+  claim rule.gives(result, @top() * scale, @bottom())
+
+  // Whatever the rule, rounding moves a value by less than 1, and leaves a whole number alone.
+  claim -@bottom() < result * @bottom() - @top() * scale < @bottom()
+
+  parts = @numerator.mul_int(scale).div_rem_floor(@denominator) else panic("a denominator is 0")
+  floor = parts.quotient.to_int() else panic("a rounded value doesn't fit in an Int")
+  versus_half = parts.remainder.mul_int(2).compare(@denominator)
+  rounds_up = match rule {
+    :down => false
+    :up => not parts.remainder.is_zero()
+    :nearest => versus_half >= 0
+    :even => versus_half > 0 or (versus_half == 0 and floor % 2 != 0)
+  }
+
+  if rounds_up { floor + 1 } else { floor }
+}
+
+// Writes the fraction in lowest terms, as in "-3/4" or "2".
+pub fn Fraction.lowest_terms(self) -> Text {
+  common = @numerator.magnitude.gcd(@denominator.magnitude).to_integer()
+  top = @numerator.div_rem_floor(common) else panic("a denominator is 0")
+  bottom = @denominator.div_rem_floor(common) else panic("a denominator is 0")
+  if bottom.quotient.to_int() == 1 { "{top.quotient}" } else { "{top.quotient}/{bottom.quotient}" }
+}
+
+// Writes the fraction to three decimal places. Trailing zeros are dropped only if nothing was
+// rounded away, so "128" is exactly 128, and "128.000" is just close to it.
+pub fn Fraction.decimal(self) -> Text {
+  thousandths = @abs().round(1000, :nearest)
+  sign = if @sign() < 0 { "-" } else { "" }
+  var text = "{sign}{thousandths / 1000}.{(thousandths % 1000).zero_pad(3)}"
+  if @abs().equals(Fraction(thousandths, 1000)) {
+    while text.ends_with("0") { _ = text.pop() }
+    if text.ends_with(".") { _ = text.pop() }
+  }
+
+  text
+}
