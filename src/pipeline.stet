@@ -1,0 +1,143 @@
+// A pipeline of steps, and the two ways to run one: exactly, or with rounding after each step.
+// Every Fraction here is on a scale where black is 0 and white is 1, whatever the bit depth.
+import ./fraction { Fraction, Rounding }
+
+pub const max_bits = 32
+pub type Bits = Int where 1 <= it <= max_bits
+
+// Every shade and opacity is tried, so their depths have to be small.
+pub const max_input_bits = 16
+pub type InputBits = Int where 1 <= it <= max_input_bits
+
+// A whole number that's stored in a channel.
+pub type Code = Int where 0 <= it < 1 << max_bits
+
+// Returns the code that stands for white, or for full opacity.
+pub fn white(bits: Bits) -> Code {
+  claim result >= 1
+
+  (1 << bits) - 1
+}
+
+pub data Pixel { code: Code, bits: Bits } where code <= white(bits)
+
+pub fn Pixel.value(self) -> Fraction { Fraction(@code, white(@bits)) }
+
+// A step's opacity is either the one that's being tested, or a constant.
+pub type Amount = opacity | fixed(Fraction)
+
+fn Amount.value(self, opacity: Fraction) -> Fraction {
+  match self {
+    :opacity => opacity
+    :fixed(constant) => constant
+  }
+}
+
+pub type Operation =
+  | multiply(Amount)
+  | divide(Amount)
+  | blend(background: Fraction, Amount)
+  | over(background: Fraction, Amount)  // for a value that's already been multiplied by its opacity
+  | convert
+
+fn at_most_white(take value: Fraction) -> Fraction {
+  if Fraction(1).is_less(value) { Fraction(1) } else { value }
+}
+
+// Adds the part of the background that shows through a layer.
+fn composite(layer: Fraction, background: Fraction, opacity: Fraction) -> Fraction {
+  layer.add(background.mul(Fraction(1).sub(opacity)))
+}
+
+// Returns the operation's exact result.
+pub fn Operation.apply(self, value: Fraction, opacity: Fraction) -> Fraction {
+  match self {
+    :multiply(amount) => value.mul(amount.value(opacity))
+    :divide(amount) => {
+      divisor = amount.value(opacity)
+
+      // A fully transparent pixel has no color to recover, and by convention it's black.
+      if divisor.sign() == 0 { Fraction(0) } else { at_most_white(value.div(divisor)) }
+    }
+    :blend(background, amount) => {
+      share = amount.value(opacity)
+      composite(value.mul(share), background, share)
+    }
+    :over(background, amount) => at_most_white(composite(value, background, amount.value(opacity)))
+    :convert => value
+  }
+}
+
+pub fn Operation.uses_opacity(self) -> Bool {
+  match self {
+    :multiply(amount) | :divide(amount) | :blend(_, amount) | :over(_, amount) => amount is :opacity
+    :convert => false
+  }
+}
+
+// `label` is the operation in the user's words, and `bits` is the depth that its result is kept at.
+pub data Step { label: Text, operation: Operation, bits: Bits, rounding: Rounding }
+
+// Does the operation exactly, and then rounds once.
+pub fn Step.run(self, pixel: Pixel, opacity: Fraction) -> Pixel {
+  spec exact = @operation.apply(pixel.value(), opacity)
+  claim result.bits == @bits
+  claim @rounding.gives(result.code, exact.top() * white(@bits), exact.bottom())
+
+  code = @operation.apply(pixel.value(), opacity).round(white(@bits), @rounding)
+  Pixel { code, bits: @bits }
+}
+
+// The codes from `first` to `last`, including both.
+pub data Span { first: Code, last: Code } where first <= last
+
+pub fn Span.size(self) -> Int { @last - @first + 1 }
+pub fn Span.has(self, code: Int) -> Bool { @first <= code <= @last }
+
+// One case to try.
+pub data Input { shade: Code, opacity: Code }
+
+pub type Steps = List<Step> where it.size > 0
+
+// If no step uses the opacity, `opacities` holds just the full one.
+pub data Pipeline { input_bits: InputBits, opacity_bits: InputBits, opacities: Span, steps: Steps }
+  where opacities.last <= white(opacity_bits)
+
+pub fn Pipeline.shades(self) -> Span {
+  claim result.first == 0 and result.last == (1 << @input_bits) - 1
+
+  Span { first: 0, last: white(@input_bits) }
+}
+
+pub fn Pipeline.uses_opacity(self) -> Bool { @steps.any(step => step.operation.uses_opacity()) }
+pub fn Pipeline.output_bits(self) -> Bits { @steps[@steps.size - 1].bits }
+
+pub fn Pipeline.opacity_value(self, opacity: Code) -> Fraction {
+  Fraction(opacity, white(@opacity_bits))
+}
+
+// Returns what's stored after the first `count` steps.
+pub fn Pipeline.stored_after(self, input: Input, count: Size) -> Pixel {
+  opacity = @opacity_value(input.opacity)
+  var pixel = Pixel { code: input.shade, bits: @input_bits }
+  for step in @steps[..count] { pixel = step.run(pixel, opacity) }
+  pixel
+}
+
+// Returns the result if the first `count` steps round, and the others are exact.
+pub fn Pipeline.exact_after(self, input: Input, count: Size) -> Fraction {
+  opacity = @opacity_value(input.opacity)
+  var value = @stored_after(input, count).value()
+  for step in @steps[count..] { value = step.operation.apply(value, opacity) }
+  value
+}
+
+pub fn Pipeline.output(self, input: Input) -> Pixel { @stored_after(input, @steps.size) }
+pub fn Pipeline.reference(self, input: Input) -> Fraction { @exact_after(input, 0) }
+
+// Returns how much lighter the output is than the reference, which is negative if it's darker.
+pub fn Pipeline.drift(self, input: Input) -> Fraction {
+  @output(input).value().sub(@reference(input))
+}
+
+pub fn Pipeline.error(self, input: Input) -> Fraction { @drift(input).abs() }
