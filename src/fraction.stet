@@ -1,5 +1,5 @@
 // Exact fractions of any size, and the rules for rounding one to a whole number.
-import big { Integer }
+import big { Integer, Nat }
 
 // A fraction isn't kept in lowest terms, so use `equals` and `is_less` to compare two of them.
 pub type Fraction { numerator: Integer, denominator: Integer }
@@ -22,6 +22,27 @@ pub fn Fraction.new(top: Int, bottom: Int = 1) -> Fraction {
   claim result.top() == top and result.bottom() == bottom
 
   Fraction { numerator: Integer.from_int(top), denominator: Integer.from_int(bottom) }
+}
+
+// Reads a number with no sign, such as "1", "0.25", "25%" or "64/255".
+pub fn Fraction.parse(text: Str) -> Fraction? {
+  if text.strip_suffix("%") is some(percent) {
+    return (try parse_decimal(percent)).mul(Fraction(1, 100))
+  }
+
+  (top, some(bottom)) = text.cut('/') else return parse_decimal(text)
+  divisor = try parse_decimal(bottom)
+  if divisor.sign() <= 0 { return none }
+  (try parse_decimal(top)).div(divisor)
+}
+
+fn parse_decimal(text: Str) -> Fraction? {
+  (whole, after_point) = text.cut('.')
+  places = after_point else ""
+  digits = try Nat.parse_decimal("{whole}{places}")
+  var number = Fraction { numerator: digits.to_integer(), denominator: Integer.from_int(1) }
+  for _ in 0..places.size { number = number.mul(Fraction(1, 10)) }
+  number
 }
 
 pub fn Fraction.add(self, other: Fraction) -> Fraction {

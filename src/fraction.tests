@@ -39,3 +39,9 @@ test "a decimal keeps its zeros if it isn't exact" {
   expect Fraction(1_279_999, 10_000).decimal() == "128.000"
   expect Fraction(-1, 10_000).decimal() == "-0.000"
 }
+
+test "a number may be a decimal, a percentage or a ratio" {
+  expect Fraction.parse(each("0.25", ".25", "25%", "64/256", "0.5/2"))?.lowest_terms() == "1/4"
+  expect Fraction.parse("0.00000000000000000001")?.lowest_terms() == "1/100000000000000000000"
+  expect Fraction.parse(each("", ".", "%", "-1", "1/0", "1/", "1/2/3", "1.2.3", "1e3")) is none
+}

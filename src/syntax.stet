@@ -1,0 +1,160 @@
+// Reads the text that describes a pipeline. README.md gives the language.
+import ./fraction { Fraction, Rounding }
+import ./pipeline { Amount, Bits, InputBits, Operation, Pipeline, Span, Step, white }
+
+const default_bits = 8
+
+// `line` is none for a mistake in the pipeline as a whole.
+pub data SyntaxError { line: Int?, message: Text }
+
+// A mistake on the line that's being read.
+type Mistake { message: Text }
+
+type Opacities { bits: InputBits, span: Span }
+
+// What the lines so far have said.
+type Draft { input_bits: InputBits? = none, opacities: Opacities? = none, steps: List<Step> = [] }
+
+pub fn parse(text: Str) -> Pipeline {
+  var draft = Draft {}
+  for index, line in text.trim_prefix("\u{feff}").lines() {
+    (content, _) = line.cut('#')
+    if content.is_blank() { continue }
+    draft.add_line(content) catch mistake {
+      fail SyntaxError { line: index + 1, message: mistake.message }
+    }
+  }
+
+  draft.finish() catch mistake { fail SyntaxError { line: none, message: mistake.message } }
+}
+
+fn Draft.add_line(edit self, line: Str) {
+  clauses = line.split(',').map(clause => clause.words().list())
+  match clauses[0] {
+    ["input", ..] => {
+      @check_setting_is_allowed("input", @input_bits is not none)
+      [["input", bits, "bits" | "bit"]] = clauses else fail expected("input 8 bits")
+      @input_bits = parse_input_bits(bits)
+    }
+    ["opacity", ..] => {
+      @check_setting_is_allowed("opacity", @opacities is not none)
+      @opacities = parse_opacities(clauses)
+    }
+    else => @steps.push(parse_step(clauses[0], clauses[1..], @current_bits()))
+  }
+}
+
+fn Draft.check_setting_is_allowed(self, name: Str, is_set: Bool) {
+  if is_set { fail Mistake { message: "there's already an {name} line" } }
+  if @steps.size > 0 {
+    fail Mistake { message: "the {name} line has to come before the steps" }
+  }
+}
+
+fn Draft.current_bits(self) -> Bits {
+  if @steps.last() is some(step) { step.bits } else { @input_bits else default_bits }
+}
+
+fn Draft.finish(self) -> Pipeline {
+  if @steps.is_empty() { fail Mistake { message: "the pipeline has no steps" } }
+  uses_opacity = @steps.any(step => step.operation.uses_opacity())
+  if @opacities is not none and not uses_opacity {
+    fail Mistake { message: "there's an opacity line, but no step uses the opacity" }
+  }
+
+  full = white(default_bits)
+  span = Span { first: if uses_opacity { 0 } else { full }, last: full }
+  opacities = @opacities else Opacities { bits: default_bits, span }
+  Pipeline {
+    input_bits: @input_bits else default_bits,
+    opacity_bits: opacities.bits,
+    opacities: opacities.span,
+    steps: @steps,
+  }
+}
+
+fn expected(example: Str) -> Mistake { Mistake { message: "expected a line like \"{example}\"" } }
+
+fn parse_whole(word: Str, name: Str, low: Int, high: Int) -> Int {
+  claim if succeeds { low <= result <= high }
+
+  if word.parse_digits(10) is some(number) and low <= number <= high { return Int(number) }
+  fail Mistake { message: "{name} has to be a whole number from {low} to {high}, not \"{word}\"" }
+}
+
+fn parse_input_bits(word: Str) -> InputBits {
+  parse_whole(word, "the depth", 1, pipeline.max_input_bits)
+}
+
+fn parse_bits(word: Str) -> Bits { parse_whole(word, "the depth", 1, pipeline.max_bits) }
+
+fn parse_opacities(clauses: [List<Str>]) -> Opacities {
+  match clauses {
+    [["opacity", depth, "bits" | "bit"]] => {
+      bits = parse_input_bits(depth)
+      Opacities { bits, span: Span { first: 0, last: white(bits) } }
+    }
+    [["opacity", depth, "bits" | "bit"], ["from", from, "to", to]] => {
+      bits = parse_input_bits(depth)
+      first = parse_whole(from, "the first opacity", 0, white(bits))
+      last = parse_whole(to, "the last opacity", first, white(bits))
+      Opacities { bits, span: Span { first, last } }
+    }
+    else => fail expected("opacity 8 bits, from 1 to 255")
+  }
+}
+
+// A step keeps the depth of the one before it, and rounds to the nearest, unless it says otherwise.
+fn parse_step(words: [Str], options: [List<Str>], bits_before: Bits) -> Step {
+  operation = parse_operation(words)
+  var bits: Bits? = none, rounding: Rounding? = none
+  if words is ["convert", "to", depth, _] { bits = parse_bits(depth) }
+  for option in options {
+    match option {
+      [depth, "bits" | "bit"] => {
+        if bits is not none { fail Mistake { message: "the step has two depths" } }
+        bits = parse_bits(depth)
+      }
+      ["round", rule] => {
+        if rounding is not none { fail Mistake { message: "the step has two rounding rules" } }
+        rounding = Rounding.from_name(rule)
+          else fail Mistake { message: "round down, up, nearest or even, not \"{rule}\"" }
+      }
+      else => fail Mistake { message: "expected \"12 bits\" or \"round down\" after a comma" }
+    }
+  }
+
+  Step {
+    label: words.join(" "),
+    operation,
+    bits: bits else bits_before,
+    rounding: rounding else :nearest,
+  }
+}
+
+fn parse_operation(words: [Str]) -> Operation {
+  match words {
+    ["multiply", "by", amount] => :multiply(parse_amount(amount))
+    ["multiply", ..] => fail expected("multiply by opacity")
+    ["divide", "by", amount] => :divide(parse_amount(amount))
+    ["divide", ..] => fail expected("divide by opacity")
+    ["blend", "onto", shade, "at", amount] => :blend(parse_proportion(shade), parse_amount(amount))
+    ["blend", ..] => fail expected("blend onto 128/255 at opacity")
+    ["over", shade, "at", amount] => :over(parse_proportion(shade), parse_amount(amount))
+    ["over", ..] => fail expected("over 128/255 at opacity")
+    ["convert", "to", _, "bits" | "bit"] => :convert
+    ["convert", ..] => fail expected("convert to 5 bits")
+    else => fail Mistake { message: "a step begins with multiply, divide, blend, over or convert" }
+  }
+}
+
+fn parse_amount(word: Str) -> Amount {
+  if word == "opacity" { :opacity } else { :fixed(parse_proportion(word)) }
+}
+
+fn parse_proportion(word: Str) -> Fraction {
+  if Fraction.parse(word) is some(number) and not Fraction(1).is_less(number) { return number }
+  fail Mistake {
+    message: "expected a number from 0 to 1, like 0.5, 50% or 128/255, not \"{word}\"",
+  }
+}

@@ -1,0 +1,74 @@
+const everything = """
+  # A comment, and then a blank line.
+
+  input 6 bits
+  opacity 4 bits, from 1 to 9
+  multiply   by opacity, round down, 12 bits  # wider
+  over 1/2 at opacity
+  blend onto 0.2 at 25%, round up
+  convert to 5 bits, round even
+  divide by 1/2
+  """
+
+test "a step keeps the depth before it, and rounds to the nearest by default" {
+  parsed = parse(everything)
+  expect parsed.input_bits == 6 and parsed.opacity_bits == 4
+  expect parsed.opacities == Span { first: 1, last: 9 }
+  expect parsed.steps.map(step => "{step.label}: {step.bits} {step.rounding.name}") == [
+    "multiply by opacity: 12 down",
+    "over 1/2 at opacity: 12 nearest",
+    "blend onto 0.2 at 25%: 12 up",
+    "convert to 5 bits: 5 even",
+    "divide by 1/2: 5 nearest",
+  ]
+}
+
+test "every 8-bit opacity is tested, if a step uses it" {
+  expect parse("multiply by opacity").opacities == Span { first: 0, last: 255 }
+  expect parse("multiply by 1/2").opacities == Span { first: 255, last: 255 }
+  expect parse("\u{feff}multiply by 1/2\r\n").input_bits == 8
+}
+
+fn complaint(text: Str) -> Text {
+  _ = parse(text) catch e {
+    return if e.line is some(line) { "{line}: {e.message}" } else { e.message }
+  }
+
+  "accepted"
+}
+
+test "a mistake in the settings is explained" {
+  expect complaint("# nothing") == "the pipeline has no steps"
+  expect complaint("input 8") == `1: expected a line like "input 8 bits"`
+  expect complaint("input 17 bits")
+    == `1: the depth has to be a whole number from 1 to 16, not "17"`
+  expect complaint("input 8 bits\n\ninput 8 bits") == "3: there's already an input line"
+  expect complaint("divide by 1\nopacity 8 bits")
+    == "2: the opacity line has to come before the steps"
+  expect complaint("opacity 4 bits, from 9 to 3")
+    == `1: the last opacity has to be a whole number from 9 to 15, not "3"`
+  expect complaint("opacity 8 bits\ndivide by 1")
+    == "there's an opacity line, but no step uses the opacity"
+}
+
+test "a mistake in a step is explained" {
+  expect complaint(each("sharpen", ",")).starts_with("1: a step begins with multiply, ")
+  expect complaint("blend onto 1") == `1: expected a line like "blend onto 128/255 at opacity"`
+  expect complaint("over 128 at opacity")
+    == `1: expected a number from 0 to 1, like 0.5, 50% or 128/255, not "128"`
+  expect complaint("convert to 0 bits")
+    == `1: the depth has to be a whole number from 1 to 32, not "0"`
+  expect complaint("convert to 5 bits, 6 bits") == "1: the step has two depths"
+  expect complaint("divide by 1, round up, round up") == "1: the step has two rounding rules"
+  expect complaint("divide by 1, round off") == `1: round down, up, nearest or even, not "off"`
+  expect complaint("divide by 1,") == `1: expected "12 bits" or "round down" after a comma`
+}
+
+test "damaged text is refused, or else it runs" (position: u16, new_byte: u8?) {
+  var bytes = copy everything.bytes
+  index = Int(position) % bytes.size
+  if new_byte is some(byte) { bytes[index] = byte } else { bytes.truncate(index) }
+  parsed = parse(bytes.utf8_lossy()) catch _ { return }
+  input = pipeline.Input { shade: parsed.shades().last, opacity: parsed.opacities.first }
+  expect not Fraction(1).is_less(parsed.error(input))
+}
