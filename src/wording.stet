@@ -1,0 +1,29 @@
+// How the commands write numbers, inputs and steps.
+import ./fraction { Fraction }
+import ./pipeline { Bits, Code, Input, Pipeline, white }
+
+// Measures a value in levels, which are the gaps between neighboring codes at this depth.
+pub fn in_levels(value: Fraction, bits: Bits) -> Fraction { value.mul(Fraction(white(bits))) }
+
+pub fn signed(number: Fraction) -> Text {
+  if number.sign() > 0 { "+{number.decimal()}" } else { number.decimal() }
+}
+
+pub fn levels(number: Fraction) -> Text {
+  if number.equals(Fraction(1)) { "1 level" } else { "{number.decimal()} levels" }
+}
+
+// Returns " at opacity 3/255", or nothing if the opacity makes no difference.
+pub fn at_opacity(pipeline: Pipeline, opacity: Code) -> Text {
+  if pipeline.uses_opacity() { " at opacity {opacity}/{white(pipeline.opacity_bits)}" } else { "" }
+}
+
+pub fn input_name(pipeline: Pipeline, input: Input) -> Text {
+  "shade {input.shade}{at_opacity(pipeline, input.opacity)}"
+}
+
+pub fn step_name(pipeline: Pipeline, index: Size) -> Text {
+  "step {index + 1} ({pipeline.steps[index].label})"
+}
+
+pub fn indented(text: Str) -> Text { text.lines().map(line => "  {line}\n").join("") }
