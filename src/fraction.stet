@@ -14,7 +14,14 @@ pub spec fn Fraction.is_ratio(self, top: Int, bottom: Int) -> Bool {
 }
 
 pub spec fn Fraction.is_at_most(self, other: Fraction) -> Bool {
+  opaque
   @top() * other.bottom() <= other.top() * @bottom()
+}
+
+pub proof fn order_is_transitive(low: Fraction, middle: Fraction, high: Fraction) {
+  require low.is_at_most(middle), middle.is_at_most(high)
+
+  claim low.is_at_most(high)
 }
 
 pub fn Fraction.new(top: Int, bottom: Int = 1) -> Fraction {
@@ -155,13 +162,17 @@ pub fn Fraction.lowest_terms(self) -> Text {
   if bottom.quotient.to_int() == 1 { "{top.quotient}" } else { "{top.quotient}/{bottom.quotient}" }
 }
 
+pub fn Fraction.three_places(self) -> Text {
+  thousandths = @abs().round(1000, :nearest)
+  sign = if @sign() < 0 { "-" } else { "" }
+  "{sign}{thousandths / 1000}.{(thousandths % 1000).zero_pad(3)}"
+}
+
 // Writes the fraction to three decimal places. Trailing zeros are dropped only if nothing was
 // rounded away, so "128" is exactly 128, and "128.000" is just close to it.
 pub fn Fraction.decimal(self) -> Text {
-  thousandths = @abs().round(1000, :nearest)
-  sign = if @sign() < 0 { "-" } else { "" }
-  var text = "{sign}{thousandths / 1000}.{(thousandths % 1000).zero_pad(3)}"
-  if @abs().equals(Fraction(thousandths, 1000)) {
+  var text = @three_places()
+  if @equals(Fraction(@round(1000, :down), 1000)) {
     while text.ends_with("0") { _ = text.pop() }
     if text.ends_with(".") { _ = text.pop() }
   }

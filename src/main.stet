@@ -4,6 +4,7 @@ import cli
 import io
 import system
 import ./pipeline { Code, Pipeline, Span }
+import ./report
 import ./syntax
 import ./tracing
 
@@ -20,6 +21,7 @@ import ./tracing
 data Options { command: Command }
 
 type Command =
+  | report(file: cli.FileOrDash)                            // try every shade and opacity
   | trace(file: cli.FileOrDash, shades: Shades, AtOpacity)  // follow shades through each step
 
 type Shades = List<Int> where it.size > 0
@@ -64,6 +66,7 @@ fn chosen_opacity(pipeline: Pipeline, options: AtOpacity) -> Code {
 
 fn answer(command: Command) -> Text {
   match command {
+    :report(file) => report.full_report(read_pipeline(file))
     :trace(file, numbers, options) => {
       pipeline = read_pipeline(file)
       shades = numbers.map(number => code_in(pipeline.shades(), number, "shade"))

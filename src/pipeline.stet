@@ -14,7 +14,7 @@ pub type Code = Int where 0 <= it < 1 << max_bits
 
 // Returns the code that stands for white, or for full opacity.
 pub fn white(bits: Bits) -> Code {
-  claim result >= 1
+  claim result >= 1 and result + 1 == 1 << bits
 
   (1 << bits) - 1
 }
@@ -109,6 +109,12 @@ pub fn Pipeline.shades(self) -> Span {
   Span { first: 0, last: white(@input_bits) }
 }
 
+// Whether the input is one of those that a report has to cover.
+pub spec fn Pipeline.tests(self, input: Input) -> Bool {
+  input.shade < 1 << @input_bits and @opacities.first <= input.opacity <= @opacities.last
+}
+
+pub fn Pipeline.input_count(self) -> Int { @shades().size() * @opacities.size() }
 pub fn Pipeline.uses_opacity(self) -> Bool { @steps.any(step => step.operation.uses_opacity()) }
 pub fn Pipeline.output_bits(self) -> Bits { @steps[@steps.size - 1].bits }
 
@@ -140,4 +146,12 @@ pub fn Pipeline.drift(self, input: Input) -> Fraction {
   @output(input).value().sub(@reference(input))
 }
 
-pub fn Pipeline.error(self, input: Input) -> Fraction { @drift(input).abs() }
+// Returns the distance between the output and the reference.
+pub fn Pipeline.error(self, input: Input) -> Fraction {
+  spec stored = @output(input)
+  spec exact = @reference(input)
+  spec gap = stored.code * exact.bottom() - exact.top() * white(stored.bits)
+  claim result.is_ratio(max(gap, -gap), white(stored.bits) * exact.bottom())
+
+  @drift(input).abs()
+}

@@ -1,0 +1,35 @@
+import ./syntax
+
+fn has_section(description: Str, section: Str) -> Bool {
+  "\n{full_report(syntax.parse(description))}\n".contains("\n{section}\n\n")
+}
+
+const small_layer = "input 3 bits\nopacity 2 bits\nmultiply by opacity\ndivide by opacity\n"
+
+test "the report says what was tested" {
+  expect has_section(small_layer, """
+    Tested 32 inputs: shades 0 to 7 at opacities 0 to 3 (of 3).
+    Errors are in levels of the 3-bit output, where white is 7.
+    """)
+}
+
+test "the worst error comes with its input and a trace" {
+  expect has_section(
+    "multiply by 1/3, round down",
+    """
+      Worst error: 0.667 levels (exactly 2/3), from shade 2
+        step                round  reference  unrounded  stored   blame
+        1. multiply by 1/3  down       0.667      0.667   0/255  -0.667
+        The output, 0, is 0.667 levels too dark.
+        Most to blame: step 1 (multiply by 1/3).
+        Over all inputs, the mean error is 0.332 levels.
+      """,
+  )
+  expect has_section(
+    "convert to 16 bits",
+    """
+      Worst error: 0 levels, from shade 0
+        Every output is exact.
+      """,
+  )
+}

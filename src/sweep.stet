@@ -1,0 +1,80 @@
+// Measures the error by trying every input.
+import ./fraction { Fraction }
+import ./pipeline { Code, Input, Pipeline, Span }
+
+// An exact sum would have an enormous denominator, so for the mean, each error is rounded to this
+// many parts of white. That's under a millionth of a level, even at 32 bits.
+const mean_scale = 1 << 52
+
+pub data Errors { worst_input: Input, worst: Fraction, mean: Fraction }
+
+// Whether this input's error is no more than `bound`.
+pub spec fn is_within(pipeline: Pipeline, input: Input, bound: Fraction) -> Bool {
+  pipeline.error(input) returns _ and pipeline.error(input).is_at_most(bound)
+}
+
+proof fn larger_bound_holds(pipeline: Pipeline, bound: Fraction, larger: Fraction) {
+  require bound.is_at_most(larger)
+  claim every input: Input {
+    if is_within(pipeline, input, bound) { is_within(pipeline, input, larger) }
+  } by {
+    if pipeline.error(input) returns error {
+      if error.is_at_most(bound) { fraction.order_is_transitive(error, bound, larger) }
+    }
+  }
+}
+
+// Measures a block of inputs. If several tie for the worst, it names the one with the lowest
+// opacity, and then the lowest shade.
+pub fn measure_block(pipeline: Pipeline, shades: Span, opacities: Span) -> Errors {
+  claim shades.has(result.worst_input.shade) and opacities.has(result.worst_input.opacity)
+  claim result.worst == pipeline.error(result.worst_input)
+  claim every opacity in opacities.first..=opacities.last {
+    every shade in shades.first..=shades.last {
+      is_within(pipeline, Input { shade, opacity }, result.worst)
+    }
+  }
+
+  var worst_input = Input { shade: shades.first, opacity: opacities.first }
+  var worst = pipeline.error(worst_input)
+  var total: i128 = 0
+  for opacity in opacities.first..opacities.last + 1 {
+    invariant every row in opacities.first..opacity {
+      every column in shades.first..=shades.last {
+        is_within(pipeline, Input { shade: column, opacity: row }, worst)
+      }
+    }
+
+    for shade in shades.first..shades.last + 1 {
+      invariant every row in opacities.first..=opacity {
+        every column in shades.first..=shades.last {
+          if row < opacity or column < shade {
+            is_within(pipeline, Input { shade: column, opacity: row }, worst)
+          }
+        }
+      }
+
+      input = Input { shade, opacity }
+      error = pipeline.error(input)
+      total += error.round(mean_scale, :nearest)
+      if worst.is_less(error) {
+        proof larger_bound_holds(pipeline, worst, error)
+        worst_input = input
+        worst = error
+      }
+    }
+  }
+
+  mean = Fraction(Int(total / (shades.size() * opacities.size())), mean_scale)
+  Errors { worst_input, worst, mean }
+}
+
+pub fn measure(pipeline: Pipeline) -> Errors {
+  claim pipeline.tests(result.worst_input)
+  claim result.worst == pipeline.error(result.worst_input)
+  claim every input: Input {
+    if pipeline.tests(input) { is_within(pipeline, input, result.worst) }
+  }
+
+  measure_block(pipeline, pipeline.shades(), pipeline.opacities)
+}
