@@ -1,24 +1,29 @@
 // The report on a whole pipeline, a section at a time.
-import ./pipeline { Pipeline, white }
+import ./pipeline { Input, Pipeline, white }
+import ./round_trip
 import ./sweep { Errors }
 import ./tracing
 import ./wording { in_levels, indented }
 
 pub fn full_report(pipeline: Pipeline) -> Text {
   errors = sweep.measure(pipeline)
-  [coverage(pipeline), worst_error(pipeline, errors)].join("\n")
+  [coverage(pipeline), worst_error(pipeline, errors), losslessness(pipeline)].join("\n")
 }
 
-fn coverage(pipeline: Pipeline) -> Text {
+fn tested_inputs(pipeline: Pipeline) -> Text {
   var inputs = "shades 0 to {pipeline.shades().last}"
   if pipeline.uses_opacity() {
     span = pipeline.opacities
     inputs.add(" at opacities {span.first} to {span.last} (of {white(pipeline.opacity_bits)})")
   }
 
+  inputs
+}
+
+fn coverage(pipeline: Pipeline) -> Text {
   bits = pipeline.output_bits()
   """
-    Tested {pipeline.input_count().with_commas()} inputs: {inputs}.
+    Tested {pipeline.input_count().with_commas()} inputs: {tested_inputs(pipeline)}.
     Errors are in levels of the {bits}-bit output, where white is {white(bits)}.
 
     """
@@ -35,4 +40,33 @@ fn worst_error(pipeline: Pipeline, errors: Errors) -> Text {
   heading
     + tracing.walk_through(pipeline, errors.worst_input)
     + indented("Over all inputs, the mean error is {mean.three_places()} levels.")
+}
+
+fn losslessness(pipeline: Pipeline) -> Text {
+  match round_trip.verdict(pipeline) {
+    :lossless => "Round trip: lossless\n  All of {tested_inputs(pipeline)} come back unchanged.\n"
+    :lossy(example) => "Round trip: lossy\n{indented(losses(pipeline, example))}"
+    :not_a_round_trip => "Round trip: none, since {pipeline.input_bits}-bit shades come out as {pipeline.output_bits()}-bit ones\n"
+  }
+}
+
+fn losses(pipeline: Pipeline, example: Input) -> Text {
+  counts = round_trip.count_losses(pipeline)
+  name = wording.input_name(pipeline, example)
+  var text =
+    "Inputs that change: {counts.changed.with_commas()} of {pipeline.input_count().with_commas()}. "
+  text.add("The first is {name}, which comes back as {pipeline.output(example).code}.\n")
+  if counts.by_design > 0 {
+    text.add(
+      "Of those, {counts.by_design.with_commas()} would change even with exact arithmetic.\n"
+    )
+  }
+
+  if counts.lossless_opacities.size > 0 {
+    text.add(
+      "Opacities where every shade comes back: {wording.ranges(counts.lossless_opacities)}.\n"
+    )
+  }
+
+  text
 }

@@ -33,3 +33,23 @@ test "the worst error comes with its input and a trace" {
       """,
   )
 }
+
+test "a round trip gets one of three verdicts" {
+  expect has_section(
+    "convert to 10 bits\nconvert to 8 bits",
+    """
+      Round trip: lossless
+        All of shades 0 to 255 come back unchanged.
+      """,
+  )
+  expect has_section(small_layer, """
+    Round trip: lossy
+      Inputs that change: 14 of 32. The first is shade 1 at opacity 0/3, which comes back as 0.
+      Of those, 7 would change even with exact arithmetic.
+      Opacities where every shade comes back: 3.
+    """)
+  expect has_section(
+    "convert to 5 bits",
+    "Round trip: none, since 8-bit shades come out as 5-bit ones",
+  )
+}

@@ -1,6 +1,6 @@
 // How the commands write numbers, inputs and steps.
 import ./fraction { Fraction }
-import ./pipeline { Bits, Code, Input, Pipeline, white }
+import ./pipeline { Bits, Code, Input, Pipeline, Span, white }
 
 // Measures a value in levels, which are the gaps between neighboring codes at this depth.
 pub fn in_levels(value: Fraction, bits: Bits) -> Fraction { value.mul(Fraction(white(bits))) }
@@ -25,5 +25,25 @@ pub fn input_name(pipeline: Pipeline, input: Input) -> Text {
 pub fn step_name(pipeline: Pipeline, index: Size) -> Text {
   "step {index + 1} ({pipeline.steps[index].label})"
 }
+
+pub fn span_name(span: Span) -> Text {
+  if span.size() == 1 { "{span.first}" } else { "{span.first}-{span.last}" }
+}
+
+// Writes rising codes as in "1-3, 7".
+pub fn ranges(codes: [Code]) -> Text {
+  var spans = List<Span>()
+  for code in codes {
+    if spans.last() is some(span) and span.last + 1 == code {
+      spans[spans.size - 1].last = code
+    } else {
+      spans.push(Span { first: code, last: code })
+    }
+  }
+
+  spans.map(span => span_name(span)).join(", ")
+}
+
+expect ranges([1, 2, 3, 7, 9, 10]) == "1-3, 7, 9-10"
 
 pub fn indented(text: Str) -> Text { text.lines().map(line => "  {line}\n").join("") }

@@ -1,0 +1,59 @@
+// Checks whether a pipeline gives every shade back.
+import ./pipeline { Code, Input, Pipeline }
+
+pub type Verdict =
+  | lossless
+  | lossy(first_changed: Input)
+  | not_a_round_trip  // The output has another depth than the input.
+
+pub fn verdict(pipeline: Pipeline) -> Verdict {
+  claim (result is :not_a_round_trip) == (pipeline.output_bits() != pipeline.input_bits)
+  claim if result is :lossless {
+    every input: Input {
+      if pipeline.tests(input) { pipeline.output(input).code == input.shade }
+    }
+  }
+
+  claim if result is :lossy(input) {
+    pipeline.tests(input) and pipeline.output(input).code != input.shade
+  }
+
+  if pipeline.output_bits() != pipeline.input_bits { return :not_a_round_trip }
+  for opacity in pipeline.opacities.first..=pipeline.opacities.last {
+    for shade in 0..=pipeline.shades().last {
+      input = Input { shade, opacity }
+      if pipeline.output(input).code != shade { return :lossy(input) }
+    }
+  }
+
+  :lossless
+}
+
+// `by_design` counts the changed inputs that would also change without any rounding.
+pub data Losses { changed: Int = 0, by_design: Int = 0, lossless_opacities: List<Code> = [] }
+
+pub fn count_losses(pipeline: Pipeline) -> Losses {
+  require pipeline.output_bits() == pipeline.input_bits
+
+  var losses = Losses {}
+  for opacity in pipeline.opacities.first..=pipeline.opacities.last {
+    changed = changed_inputs(pipeline, opacity)
+    if changed.is_empty() { losses.lossless_opacities.push(opacity) }
+    losses.changed += changed.size
+    losses.by_design += changed.count(input => {
+      not pipeline.reference(input).equals(pipeline.stored_after(input, 0).value())
+    })
+  }
+
+  losses
+}
+
+fn changed_inputs(pipeline: Pipeline, opacity: Code) -> List<Input> {
+  var changed = List<Input>()
+  for shade in 0..=pipeline.shades().last {
+    input = Input { shade, opacity }
+    if pipeline.output(input).code != shade { changed.push(input) }
+  }
+
+  changed
+}

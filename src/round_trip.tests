@@ -1,0 +1,37 @@
+import ./samples { Sample, every_input }
+import ./syntax
+
+fn verdict_on(description: Str) -> Verdict { verdict(syntax.parse(description)) }
+
+test "going through more bits is lossless, unless both steps round the same way" {
+  expect verdict_on("convert to 10 bits\nconvert to 8 bits") == :lossless
+  expect verdict_on("convert to 10 bits, round up\nconvert to 8 bits, round down") == :lossless
+  expect verdict_on("convert to 10 bits, round down\nconvert to 8 bits, round down")
+    == :lossy(Input { shade: 1, opacity: 255 })
+  expect verdict_on("convert to 16 bits") == :not_a_round_trip
+}
+
+test "one changed value is enough to be lossy, even if it's the last" {
+  expect verdict_on("multiply by 0.998039") == :lossy(Input { shade: 255, opacity: 255 })
+  expect count_losses(syntax.parse("multiply by 0.998039")).changed == 1
+}
+
+test "having no error doesn't make a round trip lossless" {
+  steps = "multiply by opacity, 16 bits\ndivide by opacity, 8 bits"
+  expect verdict_on(steps) == :lossy(Input { shade: 1, opacity: 0 })
+  losses = count_losses(syntax.parse(steps))
+  expect losses.changed == 255 and losses.by_design == 255
+  expect verdict_on("opacity 8 bits, from 1 to 255\n{steps}") == :lossless
+}
+
+test "the counts agree with the verdict" (sample: Sample) {
+  var tested = sample.pipeline()
+  tested.steps[tested.steps.size - 1].bits = tested.input_bits
+  changed = every_input(tested).filter(input => tested.output(input).code != input.shade)
+  losses = count_losses(tested)
+  expect losses.changed == changed.size
+  expect (verdict(tested) is :lossless) == changed.is_empty()
+  for opacity in tested.opacities.first..=tested.opacities.last {
+    expect losses.lossless_opacities.has(opacity) == changed.all(input => input.opacity != opacity)
+  }
+}
