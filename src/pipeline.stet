@@ -114,6 +114,10 @@ pub spec fn Pipeline.tests(self, input: Input) -> Bool {
   input.shade < 1 << @input_bits and @opacities.first <= input.opacity <= @opacities.last
 }
 
+pub fn Pipeline.inputs_at(self, opacity: Code) -> List<Input> {
+  List.filled_by(@shades().size(), shade => Input { shade, opacity })
+}
+
 pub fn Pipeline.input_count(self) -> Int { @shades().size() * @opacities.size() }
 pub fn Pipeline.uses_opacity(self) -> Bool { @steps.any(step => step.operation.uses_opacity()) }
 pub fn Pipeline.output_bits(self) -> Bits { @steps[@steps.size - 1].bits }

@@ -1,13 +1,20 @@
 // The report on a whole pipeline, a section at a time.
-import ./pipeline { Input, Pipeline, white }
+import unicode
+import ./pipeline { Code, Input, Pipeline, Span, white }
 import ./round_trip
+import ./survivors { Census }
 import ./sweep { Errors }
 import ./tracing
 import ./wording { in_levels, indented }
 
 pub fn full_report(pipeline: Pipeline) -> Text {
   errors = sweep.measure(pipeline)
-  [coverage(pipeline), worst_error(pipeline, errors), losslessness(pipeline)].join("\n")
+  [
+    coverage(pipeline),
+    worst_error(pipeline, errors),
+    losslessness(pipeline),
+    surviving_shades(pipeline),
+  ].join("\n")
 }
 
 fn tested_inputs(pipeline: Pipeline) -> Text {
@@ -69,4 +76,35 @@ fn losses(pipeline: Pipeline, example: Input) -> Text {
   }
 
   text
+}
+
+fn surviving_shades(pipeline: Pipeline) -> Text {
+  span = pipeline.opacities
+  censuses = List.filled_by(span.size(), row => survivors.take_census(pipeline, span.first + row))
+  var headings = List.filled_by(pipeline.steps.size, index => "after step {index + 1}")
+  headings.push("if exact")
+  if pipeline.uses_opacity() { headings.insert(0, "opacity") }
+  rows = [headings] + censuses
+    .filter(census => is_listed(span, census.opacity))
+    .map(census => census_row(pipeline, census))
+  verdict = if survivors.most_merging_step(censuses, pipeline.steps.size) is some(index) {
+    "Most to blame for merged shades: {wording.step_name(pipeline, index)}."
+  } else {
+    "No shades merge."
+  }
+
+  counts = unicode.format_table(rows, List.filled(headings.size, :right))
+  "Surviving shades, out of {pipeline.shades().size()}\n{indented(counts + verdict)}"
+}
+
+// The counts change fastest among the faintest layers, so the table doubles the opacity each time.
+fn is_listed(span: Span, opacity: Code) -> Bool {
+  opacity == span.first or opacity == span.last or (opacity & (opacity - 1)) == 0
+}
+
+fn census_row(pipeline: Pipeline, census: Census) -> List<Text> {
+  var cells = census.stored[1..].map(count => "{count}")
+  cells.push("{census.exact}")
+  if pipeline.uses_opacity() { cells.insert(0, "{census.opacity}") }
+  cells
 }

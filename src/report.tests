@@ -53,3 +53,24 @@ test "a round trip gets one of three verdicts" {
     "Round trip: none, since 8-bit shades come out as 5-bit ones",
   )
 }
+
+test "surviving shades are counted after each step" {
+  expect has_section(small_layer, """
+    Surviving shades, out of 8
+      opacity  after step 1  after step 2  if exact
+            0             1             1         1
+            1             3             3         8
+            2             6             6         8
+            3             8             8         8
+      Most to blame for merged shades: step 1 (multiply by opacity).
+    """)
+  expect has_section(
+    "convert to 9 bits",
+    """
+      Surviving shades, out of 256
+        after step 1  if exact
+                 256       256
+        No shades merge.
+      """,
+  )
+}

@@ -37,7 +37,8 @@ pub fn count_losses(pipeline: Pipeline) -> Losses {
 
   var losses = Losses {}
   for opacity in pipeline.opacities.first..=pipeline.opacities.last {
-    changed = changed_inputs(pipeline, opacity)
+    changed =
+      pipeline.inputs_at(opacity).filter(input => pipeline.output(input).code != input.shade)
     if changed.is_empty() { losses.lossless_opacities.push(opacity) }
     losses.changed += changed.size
     losses.by_design += changed.count(input => {
@@ -46,14 +47,4 @@ pub fn count_losses(pipeline: Pipeline) -> Losses {
   }
 
   losses
-}
-
-fn changed_inputs(pipeline: Pipeline, opacity: Code) -> List<Input> {
-  var changed = List<Input>()
-  for shade in 0..=pipeline.shades().last {
-    input = Input { shade, opacity }
-    if pipeline.output(input).code != shade { changed.push(input) }
-  }
-
-  changed
 }
