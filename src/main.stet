@@ -3,6 +3,7 @@
 import cli
 import io
 import system
+import ./bands
 import ./pipeline { Code, Pipeline, Span }
 import ./report
 import ./syntax
@@ -21,7 +22,8 @@ import ./tracing
 data Options { command: Command }
 
 type Command =
-  | report(file: cli.FileOrDash)                            // try every shade and opacity
+  | report(file: cli.FileOrDash)  // try every shade and opacity
+  | shades(file: cli.FileOrDash, AtOpacity)  // list the shades that merge, and how far they drift
   | trace(file: cli.FileOrDash, shades: Shades, AtOpacity)  // follow shades through each step
 
 type Shades = List<Int> where it.size > 0
@@ -67,6 +69,10 @@ fn chosen_opacity(pipeline: Pipeline, options: AtOpacity) -> Code {
 fn answer(command: Command) -> Text {
   match command {
     :report(file) => report.full_report(read_pipeline(file))
+    :shades(file, options) => {
+      pipeline = read_pipeline(file)
+      bands.list_bands(pipeline, chosen_opacity(pipeline, options))
+    }
     :trace(file, numbers, options) => {
       pipeline = read_pipeline(file)
       shades = numbers.map(number => code_in(pipeline.shades(), number, "shade"))

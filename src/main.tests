@@ -36,6 +36,26 @@ test "a faint orange turns gray" with scenarios {
   })
 }
 
+test "shades lists what merges, where, and how far it drifts" with scenarios {
+  with_tool(() => {
+    expect run_command("shades faint -a 2") == printed("""
+      Surviving shades at opacity 2/255: 3 of 256
+         shades  output   reference       drift  merged by
+           0-63       0     0 to 63    -63 to 0  step 1
+         64-191     128   64 to 191  -63 to +64  step 1
+        192-255     255  192 to 255    0 to +63  step 1
+      """)
+    expect run_command("shades -", input: "input 3 bits\nmultiply by 1/2\nconvert to 2 bits")
+      == printed("""
+        Surviving shades: 3 of 8
+          shades  output       reference             drift  merged by
+             0-2       0      0 to 0.429       -0.429 to 0  step 1, step 2
+             3-6       1  0.643 to 1.286  -0.286 to +0.357  step 1, step 2
+               7       2             1.5              +0.5
+        """)
+  })
+}
+
 test "a file that isn't a pipeline is refused" with scenarios {
   with_tool(() => {
     expect run_command("trace x 0") == refused(`"x": no such file or folder`)

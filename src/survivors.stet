@@ -1,13 +1,15 @@
 // Counts the shades that can still be told apart.
 import ./pipeline { Code, Input, Pipeline }
 
-// Returns how many different values these inputs have after the first `steps` steps.
-pub fn count_stored(pipeline: Pipeline, inputs: [Input], steps: Size) -> Int {
-  Set.of(inputs.map(input => pipeline.stored_after(input, steps).code)).size
+// Returns how many different values these inputs have at the start, and then after each step.
+pub fn count_by_step(pipeline: Pipeline, inputs: [Input]) -> List<Int> {
+  List.filled_by(pipeline.steps.size + 1, steps => {
+    Set.of(inputs.map(input => pipeline.stored_after(input, steps).code)).size
+  })
 }
 
 // Returns how many different results these inputs would have with no rounding.
-pub fn count_exact(pipeline: Pipeline, inputs: [Input]) -> Int {
+fn count_exact(pipeline: Pipeline, inputs: [Input]) -> Int {
   var values = inputs.map(input => pipeline.reference(input))
   values.sort_with((a, b) => a.is_less(b))
   var count = 0
@@ -23,11 +25,7 @@ pub data Census { opacity: Code, stored: List<Int>, exact: Int }
 
 pub fn take_census(pipeline: Pipeline, opacity: Code) -> Census {
   inputs = pipeline.inputs_at(opacity)
-  Census {
-    opacity,
-    stored: List.filled_by(pipeline.steps.size + 1, steps => count_stored(pipeline, inputs, steps)),
-    exact: count_exact(pipeline, inputs),
-  }
+  Census { opacity, stored: count_by_step(pipeline, inputs), exact: count_exact(pipeline, inputs) }
 }
 
 // Returns the index of the first step that loses the most shades, or none if all of them survive.

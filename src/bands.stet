@@ -1,0 +1,55 @@
+// Lists the bands at one opacity. A band is all the shades that come out as the same value.
+import unicode
+import ./fraction { Fraction }
+import ./pipeline { Code, Input, Pipeline }
+import ./survivors
+import ./wording { in_levels }
+
+pub fn list_bands(pipeline: Pipeline, opacity: Code) -> Text {
+  bands = pipeline.inputs_at(opacity).group_by(input => pipeline.output(input).code)
+  var rows: List<List<Text>> = [["shades", "output", "reference", "drift", "merged by"]]
+  for output, inputs in bands { rows.push(band_row(pipeline, output, inputs)) }
+  listing = unicode.format_table(rows, [:right, :right, :right, :right, :left])
+  place = wording.at_opacity(pipeline, opacity)
+  "Surviving shades{place}: {bands.size} of {pipeline.shades().size()}\n{wording.indented(listing)}"
+}
+
+fn band_row(pipeline: Pipeline, output: Code, inputs: [Input]) -> List<Text> {
+  bits = pipeline.output_bits()
+  references = inputs.map(input => in_levels(pipeline.reference(input), bits))
+  drifts = inputs.map(input => in_levels(pipeline.drift(input), bits))
+  var row: List<Text> = [
+    wording.ranges(inputs.map(input => input.shade)),
+    "{output}",
+    extent(references, reference => reference.decimal()),
+    extent(drifts, drift => wording.signed(drift)),
+  ]
+
+  steps = merging_steps(pipeline, inputs)
+  if steps.size > 0 { row.push(steps.map(index => "step {index + 1}").join(", ")) }
+  row
+}
+
+// Returns the index of each step that merges some of these inputs.
+fn merging_steps(pipeline: Pipeline, inputs: [Input]) -> List<Size> {
+  counts = survivors.count_by_step(pipeline, inputs)
+  var steps = List<Size>()
+  for index in 0..pipeline.steps.size {
+    if counts[index + 1] < counts[index] { steps.push(index) }
+  }
+
+  steps
+}
+
+// Writes the lowest and the highest of the values.
+fn extent(values: [Fraction], write: fn(Fraction) -> Text) -> Text {
+  require values.size > 0
+
+  var low = values[0], high = values[0]
+  for value in values {
+    if value.is_less(low) { low = value }
+    if high.is_less(value) { high = value }
+  }
+
+  if low.equals(high) { write(low) } else { "{write(low)} to {write(high)}" }
+}
