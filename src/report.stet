@@ -1,5 +1,6 @@
 // The report on a whole pipeline, a section at a time.
 import unicode
+import ./maps
 import ./pipeline { Code, Input, Pipeline, Span, white }
 import ./round_trip
 import ./survivors { Census }
@@ -12,6 +13,7 @@ pub fn full_report(pipeline: Pipeline) -> Text {
   [
     coverage(pipeline),
     worst_error(pipeline, errors),
+    maps.draw(pipeline),
     losslessness(pipeline),
     surviving_shades(pipeline),
   ].join("\n")

@@ -2,11 +2,11 @@
 import ./fraction { Fraction }
 import ./pipeline { Code, Input, Pipeline, Span }
 
-// An exact sum would have an enormous denominator, so for the mean, each error is rounded to this
+// An exact sum would have an enormous denominator, so for the means, each error is rounded to this
 // many parts of white. That's under a millionth of a level, even at 32 bits.
 const mean_scale = 1 << 52
 
-pub data Errors { worst_input: Input, worst: Fraction, mean: Fraction }
+pub data Errors { worst_input: Input, worst: Fraction, mean: Fraction, mean_drift: Fraction }
 
 // Whether this input's error is no more than `bound`.
 pub spec fn is_within(pipeline: Pipeline, input: Input, bound: Fraction) -> Bool {
@@ -37,8 +37,9 @@ pub fn measure_block(pipeline: Pipeline, shades: Span, opacities: Span) -> Error
 
   var worst_input = Input { shade: shades.first, opacity: opacities.first }
   var worst = pipeline.error(worst_input)
-  var total: i128 = 0
+  var total_error: i128 = 0, total_drift: i128 = 0
   for opacity in opacities.first..opacities.last + 1 {
+    invariant worst == pipeline.error(worst_input)
     invariant every row in opacities.first..opacity {
       every column in shades.first..=shades.last {
         is_within(pipeline, Input { shade: column, opacity: row }, worst)
@@ -46,6 +47,7 @@ pub fn measure_block(pipeline: Pipeline, shades: Span, opacities: Span) -> Error
     }
 
     for shade in shades.first..shades.last + 1 {
+      invariant worst == pipeline.error(worst_input)
       invariant every row in opacities.first..=opacity {
         every column in shades.first..=shades.last {
           if row < opacity or column < shade {
@@ -55,8 +57,11 @@ pub fn measure_block(pipeline: Pipeline, shades: Span, opacities: Span) -> Error
       }
 
       input = Input { shade, opacity }
-      error = pipeline.error(input)
-      total += error.round(mean_scale, :nearest)
+      drift = pipeline.drift(input)
+      scaled_drift = drift.round(mean_scale, :even)
+      total_drift += scaled_drift
+      total_error += scaled_drift.abs()
+      error = drift.abs()
       if worst.is_less(error) {
         proof larger_bound_holds(pipeline, worst, error)
         worst_input = input
@@ -65,8 +70,13 @@ pub fn measure_block(pipeline: Pipeline, shades: Span, opacities: Span) -> Error
     }
   }
 
-  mean = Fraction(Int(total / (shades.size() * opacities.size())), mean_scale)
-  Errors { worst_input, worst, mean }
+  count = shades.size() * opacities.size()
+  Errors {
+    worst_input,
+    worst,
+    mean: Fraction(Int(total_error / count), mean_scale),
+    mean_drift: Fraction(Int(total_drift / count), mean_scale),
+  }
 }
 
 pub fn measure(pipeline: Pipeline) -> Errors {
