@@ -4,6 +4,7 @@ import cli
 import io
 import system
 import ./bands
+import ./extra_bits { Extra }
 import ./pipeline { Code, Pipeline, Span }
 import ./report
 import ./syntax
@@ -22,17 +23,22 @@ import ./tracing
 data Options { command: Command }
 
 type Command =
-  | report(file: cli.FileOrDash)  // try every shade and opacity
+  | report(file: cli.FileOrDash, Widening)  // try every shade and opacity
   | shades(file: cli.FileOrDash, AtOpacity)  // list the shades that merge, and how far they drift
   | trace(file: cli.FileOrDash, shades: Shades, AtOpacity)  // follow shades through each step
 
 type Shades = List<Int> where it.size > 0
+
+data Widening {
+  extra_bits: Extra = 4,  // how many bits to try adding to each step
+}
 
 data AtOpacity {
   opacity: Int?,  // the opacity to use, as a whole number
 }
 
 Options is cli.Cli { command as "COMMAND" }
+Widening is cli.Cli { extra_bits as "-e --extra-bits N" }
 AtOpacity is cli.Cli { opacity as "-a --opacity N" }
 
 // The pipeline can't be read, or the command line doesn't suit it.
@@ -68,7 +74,7 @@ fn chosen_opacity(pipeline: Pipeline, options: AtOpacity) -> Code {
 
 fn answer(command: Command) -> Text {
   match command {
-    :report(file) => report.full_report(read_pipeline(file))
+    :report(file, options) => report.full_report(read_pipeline(file), options.extra_bits)
     :shades(file, options) => {
       pipeline = read_pipeline(file)
       bands.list_bands(pipeline, chosen_opacity(pipeline, options))

@@ -29,6 +29,14 @@ test "trace shows each step, and who's to blame" with scenarios {
   })
 }
 
+test "report tries 4 extra bits, or as many as it's told" with scenarios {
+  with_tool(() => {
+    expect run_command("report coarse").stdout.contains("\nWith 4 extra bits\n")
+    expect run_command("report coarse --extra-bits 1").stdout.contains("\nWith 1 extra bit\n")
+    expect run_command("report coarse --extra-bits 0").exit_code == 2
+  })
+}
+
 test "a faint orange turns gray" with scenarios {
   with_tool(() => {
     expect run_command("trace faint 190 120 70 -a 2").stdout

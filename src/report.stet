@@ -1,5 +1,6 @@
 // The report on a whole pipeline, a section at a time.
 import unicode
+import ./extra_bits { Extra }
 import ./maps
 import ./pipeline { Code, Input, Pipeline, Span, white }
 import ./round_trip
@@ -8,7 +9,7 @@ import ./sweep { Errors }
 import ./tracing
 import ./wording { in_levels, indented }
 
-pub fn full_report(pipeline: Pipeline) -> Text {
+pub fn full_report(pipeline: Pipeline, extra: Extra) -> Text {
   errors = sweep.measure(pipeline)
   [
     coverage(pipeline),
@@ -16,6 +17,7 @@ pub fn full_report(pipeline: Pipeline) -> Text {
     maps.draw(pipeline),
     losslessness(pipeline),
     surviving_shades(pipeline),
+    extra_bits.advise(pipeline, errors, extra),
   ].join("\n")
 }
 

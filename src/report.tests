@@ -1,7 +1,7 @@
 import ./syntax
 
 fn has_section(description: Str, section: Str) -> Bool {
-  "\n{full_report(syntax.parse(description))}\n".contains("\n{section}\n\n")
+  "\n{full_report(syntax.parse(description), 4)}\n".contains("\n{section}\n\n")
 }
 
 const small_layer = "input 3 bits\nopacity 2 bits\nmultiply by opacity\ndivide by opacity\n"
