@@ -154,6 +154,9 @@ pub fn Fraction.round(self, scale: Int, rule: Rounding) -> Int {
   if rounds_up { floor + 1 } else { floor }
 }
 
+// Returns the nearest float, or none if that would be infinite.
+pub fn Fraction.to_float(self) -> F64? { @numerator.divide_to_float(@denominator) }
+
 // Writes the fraction in lowest terms, as in "-3/4" or "2".
 pub fn Fraction.lowest_terms(self) -> Text {
   common = @numerator.magnitude.gcd(@denominator.magnitude).to_integer()

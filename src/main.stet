@@ -20,6 +20,9 @@ import ./tracing
 //   blend onto 128/255 at opacity, round nearest
 //   over 0.5 at 25%, round even
 //   convert to 5 bits
+//   table srgb, 12 bits
+//   inverse table gamma 2.2, 8 bits
+//   table 0 16 64 144 255 of 255
 data Options { command: Command }
 
 type Command =

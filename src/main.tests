@@ -64,6 +64,17 @@ test "shades lists what merges, where, and how far it drifts" with scenarios {
   })
 }
 
+test "shades that merge needn't be neighbors" with scenarios {
+  with_tool(() => {
+    expect run_command("shades -", input: "input 2 bits\ntable 0 3 3 0 of 3") == printed("""
+      Surviving shades: 2 of 4
+        shades  output  reference  drift  merged by
+          0, 3       0          0      0  step 1
+           1-2       3          3      0  step 1
+      """)
+  })
+}
+
 test "a file that isn't a pipeline is refused" with scenarios {
   with_tool(() => {
     expect run_command("trace x 0") == refused(`"x": no such file or folder`)

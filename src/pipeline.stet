@@ -1,5 +1,6 @@
 // A pipeline of steps, and the two ways to run one: exactly, or with rounding after each step.
 // Every Fraction here is on a scale where black is 0 and white is 1, whatever the bit depth.
+import ./curve { Curve, InvertibleCurve, look_up_inverse }
 import ./fraction { Fraction, Rounding }
 
 pub const max_bits = 32
@@ -39,6 +40,8 @@ pub type Operation =
   | blend(background: Fraction, Amount)
   | over(background: Fraction, Amount)  // for a value that's already been multiplied by its opacity
   | convert
+  | look_up(Curve)
+  | look_up_inverse(InvertibleCurve)
 
 fn at_most_white(take value: Fraction) -> Fraction {
   if Fraction(1).is_less(value) { Fraction(1) } else { value }
@@ -65,13 +68,15 @@ pub fn Operation.apply(self, value: Fraction, opacity: Fraction) -> Fraction {
     }
     :over(background, amount) => at_most_white(composite(value, background, amount.value(opacity)))
     :convert => value
+    :look_up(curve) => curve.look_up(value)
+    :look_up_inverse(curve) => look_up_inverse(curve, value)
   }
 }
 
 pub fn Operation.uses_opacity(self) -> Bool {
   match self {
     :multiply(amount) | :divide(amount) | :blend(_, amount) | :over(_, amount) => amount is :opacity
-    :convert => false
+    :convert | :look_up(_) | :look_up_inverse(_) => false
   }
 }
 

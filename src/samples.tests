@@ -11,6 +11,8 @@ pub table SampleOperation | text: Str {
   blend                   | "blend onto 2/5 at opacity"
   over                    | "over 1 at opacity"
   keep                    | "multiply by 1"
+  zigzag                  | "table 1 7 2 2 5 of 7"
+  inverse                 | "inverse table 0 1 4 9 of 9"
 }
 
 pub type SampleInputBits = Int where 1 <= it <= 4

@@ -1,4 +1,5 @@
 // Reads the text that describes a pipeline. README.md gives the language.
+import ./curve { Curve }
 import ./fraction { Fraction, Rounding }
 import ./pipeline { Amount, Bits, InputBits, Operation, Pipeline, Span, Step, white }
 
@@ -125,7 +126,7 @@ fn parse_step(words: [Str], options: [List<Str>], bits_before: Bits) -> Step {
   }
 
   Step {
-    label: words.join(" "),
+    label: label_of(words),
     operation,
     bits: bits else bits_before,
     rounding: rounding else :nearest,
@@ -144,8 +145,44 @@ fn parse_operation(words: [Str]) -> Operation {
     ["over", ..] => fail expected("over 128/255 at opacity")
     ["convert", "to", _, "bits" | "bit"] => :convert
     ["convert", ..] => fail expected("convert to 5 bits")
-    else => fail Mistake { message: "a step begins with multiply, divide, blend, over or convert" }
+    ["table", ..] => :look_up(parse_curve(words[1..]))
+    ["inverse", "table", ..] => {
+      curve = parse_curve(words[2..])
+      if curve.is_invertible() { return :look_up_inverse(curve) }
+      fail Mistake { message: "only a table that keeps rising from black to white has an inverse" }
+    }
+    else => fail Mistake {
+      message: "a step begins with multiply, divide, blend, over, convert, table or inverse table",
+    }
   }
+}
+
+fn parse_curve(words: [Str]) -> Curve {
+  match words {
+    ["srgb"] => Curve.srgb()
+    ["gamma", word] => {
+      if Fraction.parse(word)?.to_float() is some(gamma) and gamma > 0.0 {
+        return Curve.gamma(gamma)
+      }
+
+      fail Mistake { message: "expected a gamma above 0, like 2.2, not \"{word}\"" }
+    }
+    [_, _, .., "of", word] => {
+      scale = parse_whole(word, "the table's white", 1, Int.max_value())
+      entries = words[..words.size - 2].map(entry => parse_whole(entry, "an entry", 0, scale))
+      Curve { entries, scale }
+    }
+    else => fail Mistake {
+      message: `expected "srgb", "gamma 2.2" or "0 64 255 of 255" after "table"`,
+    }
+  }
+}
+
+// A table that's written out may have hundreds of entries, which wouldn't fit in a report.
+fn label_of(words: [Str]) -> Text {
+  start = (words.find("table") else return words.join(" ")) + 1
+  if words[start..] is not [_, _, .., "of", _] { return words.join(" ") }
+  "{words[..start].join(" ")} of {words.size - start - 2} entries"
 }
 
 fn parse_amount(word: Str) -> Amount {

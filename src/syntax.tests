@@ -8,6 +8,9 @@ const everything = """
   blend onto 0.2 at 25%, round up
   convert to 5 bits, round even
   divide by 1/2
+  table gamma 1/2.2
+  inverse table 0 1 4 9 of 9, 7 bits
+  inverse table srgb
   """
 
 test "a step keeps the depth before it, and rounds to the nearest by default" {
@@ -20,6 +23,9 @@ test "a step keeps the depth before it, and rounds to the nearest by default" {
     "blend onto 0.2 at 25%: 12 up",
     "convert to 5 bits: 5 even",
     "divide by 1/2: 5 nearest",
+    "table gamma 1/2.2: 5 nearest",
+    "inverse table of 4 entries: 7 nearest",
+    "inverse table srgb: 7 nearest",
   ]
 }
 
@@ -62,6 +68,16 @@ test "a mistake in a step is explained" {
   expect complaint("divide by 1, round up, round up") == "1: the step has two rounding rules"
   expect complaint("divide by 1, round off") == `1: round down, up, nearest or even, not "off"`
   expect complaint("divide by 1,") == `1: expected "12 bits" or "round down" after a comma`
+}
+
+test "a mistake in a table is explained" {
+  expect complaint(each("table", "table 0 1", "table 1 of 1", "inverse table gamma"))
+    == `1: expected "srgb", "gamma 2.2" or "0 64 255 of 255" after "table"`
+  expect complaint("table gamma 0") == `1: expected a gamma above 0, like 2.2, not "0"`
+  expect complaint("table 0 9 of 8") == `1: an entry has to be a whole number from 0 to 8, not "9"`
+  expect complaint("table 0 0 of 0").starts_with("1: the table's white has to be a whole number")
+  expect complaint("inverse table 0 0 1 of 1")
+    == "1: only a table that keeps rising from black to white has an inverse"
 }
 
 test "damaged text is refused, or else it runs" (position: u16, new_byte: u8?) {
