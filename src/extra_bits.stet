@@ -1,4 +1,5 @@
 // Finds where extra bits help most, by widening steps and measuring every input again.
+import parallel
 import unicode
 import ./fraction { Fraction }
 import ./pipeline { Bits, Pipeline, max_bits }
@@ -40,7 +41,12 @@ fn best_improvement(values: [Fraction], baseline: Fraction) -> Size? {
 // `baseline` has the errors of the pipeline as it's written.
 pub fn advise(pipeline: Pipeline, baseline: Errors, extra: Extra) -> Text {
   count = pipeline.steps.size
-  trials = List.filled_by(count, index => sweep.measure(widened(pipeline, index, index + 1, extra)))
+  var variants = List.filled_by(count, index => widened(pipeline, index, index + 1, extra))
+
+  // One wide step does little good if the next one rounds the gain away.
+  if count > 2 { variants.push(widened(pipeline, 0, count - 1, extra)) }
+  results = parallel.map(variants, variant => sweep.measure(variant))
+  trials = results[..count]
   var rows: List<List<Text>> = [["widened", "bits", "worst error", "mean error"]]
   rows.push(row(pipeline, "nothing", "", baseline))
   for index, step in pipeline.steps {
@@ -48,9 +54,7 @@ pub fn advise(pipeline: Pipeline, baseline: Errors, extra: Extra) -> Text {
     rows.push(row(pipeline, "{index + 1}. {step.label}", bits, trials[index]))
   }
 
-  // One wide step does little good if the next one rounds the gain away.
-  if count > 2 {
-    together = sweep.measure(widened(pipeline, 0, count - 1, extra))
+  if results.get(count) is some(together) {
     rows.push(row(pipeline, "steps 1 to {count - 1} together", "", together))
   }
 

@@ -75,9 +75,22 @@ fn chosen_opacity(pipeline: Pipeline, options: AtOpacity) -> Code {
   fail Refusal { message: "choose an opacity from {span.first} to {span.last} with --opacity" }
 }
 
+// No input is ever skipped, and 16-bit shades at 16-bit opacities take hours.
+fn warn_if_slow(pipeline: Pipeline) {
+  count = pipeline.input_count()
+  if count <= 1 << 20 { return }
+  io.print_error(
+    "pixel-lab: trying {count.with_commas()} inputs will take a while. To be quicker, test fewer opacities."
+  )
+}
+
 fn answer(command: Command) -> Text {
   match command {
-    :report(file, options) => report.full_report(read_pipeline(file), options.extra_bits)
+    :report(file, options) => {
+      pipeline = read_pipeline(file)
+      warn_if_slow(pipeline)
+      report.full_report(pipeline, options.extra_bits)
+    }
     :shades(file, options) => {
       pipeline = read_pipeline(file)
       bands.list_bands(pipeline, chosen_opacity(pipeline, options))

@@ -1,4 +1,5 @@
 // Draws two maps side by side: how large the errors are, and which way they lean.
+import parallel
 import unicode
 import ./fraction { Fraction }
 import ./pipeline { Pipeline, Span }
@@ -74,7 +75,7 @@ pub fn draw(pipeline: Pipeline) -> Text {
   rows = rows_of(pipeline)
   axis = if pipeline.opacities.size() > 1 { "opacity" } else { "shades" }
   var lines: List<List<Text>> = [[axis, "worst error", "mean drift"]]
-  lines.append(rows.map(row => draw_row(pipeline, row)))
+  lines.append(parallel.map(rows, row => draw_row(pipeline, row)))
   per_cell = divide(rows[0].shades, max_columns)[0].size().with_noun("shade", "shades")
   picture = unicode.format_table(lines, [:right])
   "Error maps, with {per_cell} to a cell and darker shades on the left\n{wording.indented(picture + legend)}"

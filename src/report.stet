@@ -1,4 +1,5 @@
 // The report on a whole pipeline, a section at a time.
+import parallel
 import unicode
 import ./extra_bits { Extra }
 import ./maps
@@ -84,7 +85,8 @@ fn losses(pipeline: Pipeline, example: Input) -> Text {
 
 fn surviving_shades(pipeline: Pipeline) -> Text {
   span = pipeline.opacities
-  censuses = List.filled_by(span.size(), row => survivors.take_census(pipeline, span.first + row))
+  censuses =
+    parallel.filled_by(span.size(), row => survivors.take_census(pipeline, span.first + row))
   var headings = List.filled_by(pipeline.steps.size, index => "after step {index + 1}")
   headings.push("if exact")
   if pipeline.uses_opacity() { headings.insert(0, "opacity") }

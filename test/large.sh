@@ -1,0 +1,26 @@
+#!/bin/sh
+# Runs the built program, $PROGRAM, on the deepest shades and on a long pipeline.
+set -eu
+
+# Every 16-bit shade, at the faintest 16-bit opacities. Over a million inputs earn a warning.
+cat > deep <<END
+input 16 bits
+opacity 16 bits, from 1 to 17
+multiply by opacity, 32 bits
+divide by opacity, 16 bits
+END
+"$PROGRAM" report deep > out 2> err
+grep -q 'trying 1,114,112 inputs will take a while' err
+grep -q '^Worst error: 0 levels' out
+grep -q '^Round trip: lossless' out
+
+"$PROGRAM" shades deep --opacity 1 > out
+grep -q '^Surviving shades at opacity 1/65535: 65536 of 65536$' out
+[ "$(wc -l < out)" -eq 65538 ]
+
+# After these 40 steps, the reference's numbers have hundreds of digits, and it's still exact.
+for _ in $(seq 20); do echo 'table srgb, 24 bits'; echo 'inverse table srgb, 8 bits'; done > long
+"$PROGRAM" report long > out 2> err
+[ ! -s err ]
+grep -q '^Worst error: 0 levels' out
+grep -q '^Round trip: lossless' out
