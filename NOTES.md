@@ -17,3 +17,20 @@
 5. Each step rounds the way that I asked, and never moves a value by a whole level.
 6. The count of surviving shades is the number of different values that come out.
 7. The steps' shares of the blame add up to the error.
+
+## Other rules
+- If inputs tie for the worst error, the one with the lowest opacity is named, and then the lowest
+  shade. If steps tie for blame or for help from extra bits, the earliest is named.
+- The step that's most to blame for an error is the one that pushes furthest in that error's
+  direction. For merged shades, it's the one that loses the most, added up over all tested opacities,
+  even if exact arithmetic would merge them too.
+- A pipeline is a round trip if it ends at the depth that it began with, whatever its steps mean.
+- Extra bits are tried on each step alone, with the others kept at their depths, and then on all but
+  the last together. No step goes past 32 bits. Errors stay in levels of the original output.
+- The table of surviving shades lists the lowest and highest tested opacities, and the powers of two
+  between them. `shades` gives the count for any other.
+- A number is printed with no trailing zeros only if it's exact: "128" is 128, and "128.000" is close.
+  Means and the table of extra bits always have three places.
+- `input` and `opacity` lines come before the steps. An `opacity` line or `--opacity` is refused if
+  no step uses the opacity, and `--opacity` is required if more than one is tested.
+- A report on more than 1,048,576 inputs first warns, on standard error, that it will be slow.
