@@ -23,6 +23,8 @@ import ./tracing
 //   table srgb, 12 bits
 //   inverse table gamma 2.2, 8 bits
 //   table 0 16 64 144 255 of 255
+//
+// COMMAND is one of these:
 data Options { command: Command }
 
 type Command =
