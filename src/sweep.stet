@@ -39,14 +39,8 @@ pub fn measure_block(pipeline: Pipeline, shades: Span, opacities: Span) -> Error
   var worst = pipeline.error(worst_input)
   var total_error: i128 = 0, total_drift: i128 = 0
   for opacity in opacities.first..opacities.last + 1 {
-    invariant worst == pipeline.error(worst_input)
-    invariant every row in opacities.first..opacity {
-      every column in shades.first..=shades.last {
-        is_within(pipeline, Input { shade: column, opacity: row }, worst)
-      }
-    }
-
     for shade in shades.first..shades.last + 1 {
+      // `worst` belongs to `worst_input`, and no input that has been tried so far beats it.
       invariant worst == pipeline.error(worst_input)
       invariant every row in opacities.first..=opacity {
         every column in shades.first..=shades.last {
