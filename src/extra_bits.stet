@@ -21,12 +21,12 @@ fn widened(pipeline: Pipeline, first: Size, end: Size, extra: Extra) -> Pipeline
 fn best_improvement(values: [Fraction], baseline: Fraction) -> Size? {
   claim if result is some(best) {
     best < values.size
-      and not baseline.is_at_most(values[best])
-      and every value in values { values[best].is_at_most(value) }
+      and not baseline.number().is_at_most(values[best].number())
+      and every value in values { values[best].number().is_at_most(value.number()) }
   }
 
   claim if result is none {
-    every value in values { baseline.is_at_most(value) }
+    every value in values { baseline.number().is_at_most(value.number()) }
   }
 
   if values.is_empty() { return none }

@@ -1,32 +1,23 @@
 // Exact fractions of any size, and the rules for rounding one to a whole number.
 import big { Integer, Nat }
+import ./rational { Rational, ratio }
 
 // A fraction isn't kept in lowest terms, so use `equals` and `is_less` to compare two of them.
 pub type Fraction { numerator: Integer, denominator: Integer }
   claim @denominator.value() > 0
 
-pub spec fn Fraction.top(self) -> Int { @numerator.value() }
-pub spec fn Fraction.bottom(self) -> Int { @denominator.value() }
+spec fn Fraction.top(self) -> Int { @numerator.value() }
+spec fn Fraction.bottom(self) -> Int { @denominator.value() }
 
-// Whether this fraction is the same number as top / bottom.
-pub spec fn Fraction.is_ratio(self, top: Int, bottom: Int) -> Bool {
-  @top() * bottom == top * @bottom()
-}
-
-pub spec fn Fraction.is_at_most(self, other: Fraction) -> Bool {
+// The number that this fraction stands for.
+pub spec fn Fraction.number(self) -> Rational {
   opaque
-  @top() * other.bottom() <= other.top() * @bottom()
-}
-
-pub proof fn order_is_transitive(low: Fraction, middle: Fraction, high: Fraction) {
-  require low.is_at_most(middle), middle.is_at_most(high)
-
-  claim low.is_at_most(high)
+  ratio(@top(), @bottom())
 }
 
 pub fn Fraction.new(top: Int, bottom: Int = 1) -> Fraction {
   require bottom > 0
-  claim result.top() == top and result.bottom() == bottom
+  claim result.number() == ratio(top, bottom)
 
   Fraction { numerator: Integer.from_int(top), denominator: Integer.from_int(bottom) }
 }
@@ -53,11 +44,9 @@ fn parse_decimal(text: Str) -> Fraction? {
 }
 
 pub fn Fraction.add(self, other: Fraction) -> Fraction {
-  claim result.is_ratio(
-    @top() * other.bottom() + other.top() * @bottom(),
-    @bottom() * other.bottom(),
-  )
+  claim result.number() == @number().plus(other.number())
 
+  proof rational.ratios_add(@top(), @bottom(), other.top(), other.bottom())
   Fraction {
     numerator: @numerator.mul(other.denominator).add(other.numerator.mul(@denominator)),
     denominator: @denominator.mul(other.denominator),
@@ -65,11 +54,9 @@ pub fn Fraction.add(self, other: Fraction) -> Fraction {
 }
 
 pub fn Fraction.sub(self, other: Fraction) -> Fraction {
-  claim result.is_ratio(
-    @top() * other.bottom() - other.top() * @bottom(),
-    @bottom() * other.bottom(),
-  )
+  claim result.number() == @number().minus(other.number())
 
+  proof rational.ratios_subtract(@top(), @bottom(), other.top(), other.bottom())
   Fraction {
     numerator: @numerator.mul(other.denominator).sub(other.numerator.mul(@denominator)),
     denominator: @denominator.mul(other.denominator),
@@ -77,8 +64,9 @@ pub fn Fraction.sub(self, other: Fraction) -> Fraction {
 }
 
 pub fn Fraction.mul(self, other: Fraction) -> Fraction {
-  claim result.is_ratio(@top() * other.top(), @bottom() * other.bottom())
+  claim result.number() == @number().times(other.number())
 
+  proof rational.ratios_multiply(@top(), @bottom(), other.top(), other.bottom())
   Fraction {
     numerator: @numerator.mul(other.numerator),
     denominator: @denominator.mul(other.denominator),
@@ -87,8 +75,9 @@ pub fn Fraction.mul(self, other: Fraction) -> Fraction {
 
 pub fn Fraction.div(self, other: Fraction) -> Fraction {
   require other.sign() > 0
-  claim result.is_ratio(@top() * other.bottom(), @bottom() * other.top())
+  claim result.number() == @number().divided_by(other.number())
 
+  proof rational.ratios_divide(@top(), @bottom(), other.top(), other.bottom())
   Fraction {
     numerator: @numerator.mul(other.denominator),
     denominator: @denominator.mul(other.numerator),
@@ -96,23 +85,30 @@ pub fn Fraction.div(self, other: Fraction) -> Fraction {
 }
 
 pub fn Fraction.abs(self) -> Fraction {
-  claim result.top() == max(@top(), -@top()) and result.bottom() == @bottom()
+  claim result.number() == @number().abs()
 
+  proof rational.ratio_drops_its_sign(@top(), @bottom())
   Fraction { numerator: @numerator.abs(), denominator: @denominator }
 }
 
 // Returns -1, 0 or 1.
-pub fn Fraction.sign(self) -> Int { @numerator.sign() }
+pub fn Fraction.sign(self) -> Int {
+  claim (result < 0) == (@number().top < 0) and (result > 0) == (@number().top > 0)
+
+  @numerator.sign()
+}
 
 pub fn Fraction.is_less(self, other: Fraction) -> Bool {
-  claim result == not other.is_at_most(self)
+  claim result == not other.number().is_at_most(@number())
 
+  proof rational.ratios_compare(other.top(), other.bottom(), @top(), @bottom())
   @compare(other) < 0
 }
 
 pub fn Fraction.equals(self, other: Fraction) -> Bool {
-  claim result == @is_ratio(other.top(), other.bottom())
+  claim result == (@number() == other.number())
 
+  proof rational.ratios_compare(@top(), @bottom(), other.top(), other.bottom())
   @compare(other) == 0
 }
 
@@ -134,12 +130,27 @@ pub spec fn Rounding.gives(self, whole: Int, top: Int, bottom: Int) -> Bool {
   }
 }
 
+proof fn rule_ignores_form(rule: Rounding, whole: Int, top: Int, bottom: Int, scale: Int) {
+  require bottom > 0, rule.gives(whole, top * scale, bottom)
+
+  spec lowest = ratio(top, bottom)
+  claim rule.gives(whole, lowest.top * scale, lowest.bottom)
+
+  excess = whole * bottom - top * scale
+  lowest_excess = whole * lowest.bottom - lowest.top * scale
+  prove excess * lowest.bottom == lowest_excess * bottom
+  cases rule
+}
+
 // Multiplies by `scale`, and rounds to a whole number, which has to fit in an Int.
 pub fn Fraction.round(self, scale: Int, rule: Rounding) -> Int {
-  claim rule.gives(result, @top() * scale, @bottom())
+  spec exact = @number()
+  claim rule.gives(result, exact.top * scale, exact.bottom) by {
+    rule_ignores_form(rule, result, @top(), @bottom(), scale)
+  }
 
   // Whatever the rule, rounding moves a value by less than 1, and leaves a whole number alone.
-  claim -@bottom() < result * @bottom() - @top() * scale < @bottom()
+  claim -exact.bottom < result * exact.bottom - exact.top * scale < exact.bottom
 
   parts = @numerator.mul_int(scale).div_rem_floor(@denominator) else panic("a denominator is 0")
   floor = parts.quotient.to_int() else panic("a rounded value doesn't fit in an Int")

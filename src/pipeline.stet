@@ -2,6 +2,7 @@
 // Every Fraction here is on a scale where black is 0 and white is 1, whatever the bit depth.
 import ./curve { Curve, InvertibleCurve, look_up_inverse }
 import ./fraction { Fraction, Rounding }
+import ./rational { ratio }
 
 pub const max_bits = 32
 pub type Bits = Int where 1 <= it <= max_bits
@@ -85,9 +86,9 @@ pub data Step { label: Text, operation: Operation, bits: Bits, rounding: Roundin
 
 // Does the operation exactly, and then rounds once.
 pub fn Step.run(self, pixel: Pixel, opacity: Fraction) -> Pixel {
-  spec exact = @operation.apply(pixel.value(), opacity)
+  spec exact = @operation.apply(pixel.value(), opacity).number()
   claim result.bits == @bits
-  claim @rounding.gives(result.code, exact.top() * white(@bits), exact.bottom())
+  claim @rounding.gives(result.code, exact.top * white(@bits), exact.bottom)
 
   code = @operation.apply(pixel.value(), opacity).round(white(@bits), @rounding)
   Pixel { code, bits: @bits }
@@ -158,9 +159,8 @@ pub fn Pipeline.drift(self, input: Input) -> Fraction {
 // Returns the distance between the output and the reference.
 pub fn Pipeline.error(self, input: Input) -> Fraction {
   spec stored = @output(input)
-  spec exact = @reference(input)
-  spec gap = stored.code * exact.bottom() - exact.top() * white(stored.bits)
-  claim result.is_ratio(max(gap, -gap), white(stored.bits) * exact.bottom())
+  claim result.number()
+    == ratio(stored.code, white(stored.bits)).minus(@reference(input).number()).abs()
 
   @drift(input).abs()
 }

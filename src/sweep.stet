@@ -1,6 +1,7 @@
 // Measures the error by trying every input.
 import ./fraction { Fraction }
 import ./pipeline { Code, Input, Pipeline, Span }
+import ./rational
 
 // An exact sum would have an enormous denominator, so for the means, each error is rounded to this
 // many parts of white. That's under a millionth of a level, even at 32 bits.
@@ -10,16 +11,18 @@ pub data Errors { worst_input: Input, worst: Fraction, mean: Fraction, mean_drif
 
 // Whether this input's error is no more than `bound`.
 pub spec fn is_within(pipeline: Pipeline, input: Input, bound: Fraction) -> Bool {
-  pipeline.error(input) returns _ and pipeline.error(input).is_at_most(bound)
+  pipeline.error(input) returns _ and pipeline.error(input).number().is_at_most(bound.number())
 }
 
 proof fn larger_bound_holds(pipeline: Pipeline, bound: Fraction, larger: Fraction) {
-  require bound.is_at_most(larger)
+  require bound.number().is_at_most(larger.number())
   claim every input: Input {
     if is_within(pipeline, input, bound) { is_within(pipeline, input, larger) }
   } by {
     if pipeline.error(input) returns error {
-      if error.is_at_most(bound) { fraction.order_is_transitive(error, bound, larger) }
+      if error.number().is_at_most(bound.number()) {
+        rational.order_is_transitive(error.number(), bound.number(), larger.number())
+      }
     }
   }
 }

@@ -1,0 +1,86 @@
+// Lemmas about rational numbers. Those that take four Ints are about a/b and c/d.
+part of rational
+
+// This is Euclid's algorithm: it takes off the whole part, and turns the rest upside down.
+spec fn lowest_terms(top: Int, bottom: Int) -> (Int, Int) {
+  opaque
+
+  require bottom > 0
+  decreases bottom
+  claim result.1 > 0 and result.0 * bottom == top * result.1
+
+  floor = top.floor_div(bottom)
+  rest = top.floor_mod(bottom)
+  if rest == 0 { return (floor, 1) }
+  (rest_bottom, rest_top) = lowest_terms(bottom, rest)
+  (floor * rest_bottom + rest_top, rest_bottom)
+}
+
+proof fn lowest_terms_are_unique(a: Int, b: Int, c: Int, d: Int) {
+  require b > 0, d > 0, a * d == c * b
+  decreases b
+  claim lowest_terms(a, b) == lowest_terms(c, d)
+
+  prove a.floor_mod(b) * d == c.floor_mod(d) * b
+
+  if a.floor_mod(b) > 0 {
+    lowest_terms_are_unique(b, a.floor_mod(b), d, c.floor_mod(d))
+  }
+
+  unfold lowest_terms(a, b)
+  unfold lowest_terms(c, d)
+}
+
+pub proof fn ratios_compare(a: Int, b: Int, c: Int, d: Int) {
+  require b > 0, d > 0
+  claim (ratio(a, b) == ratio(c, d)) == (a * d == c * b)
+  claim ratio(a, b).is_at_most(ratio(c, d)) == (a * d <= c * b)
+
+  if a * d == c * b { lowest_terms_are_unique(a, b, c, d) }
+}
+
+pub proof fn ratios_add(a: Int, b: Int, c: Int, d: Int) {
+  require b > 0, d > 0
+  claim ratio(a, b).plus(ratio(c, d)) == ratio(a * d + c * b, b * d)
+
+  (x, y) = (ratio(a, b), ratio(c, d))
+  ratios_compare(x.top * y.bottom + y.top * x.bottom, x.bottom * y.bottom, a * d + c * b, b * d)
+}
+
+pub proof fn ratios_subtract(a: Int, b: Int, c: Int, d: Int) {
+  require b > 0, d > 0
+  claim ratio(a, b).minus(ratio(c, d)) == ratio(a * d - c * b, b * d)
+
+  (x, y) = (ratio(a, b), ratio(c, d))
+  ratios_compare(x.top * y.bottom - y.top * x.bottom, x.bottom * y.bottom, a * d - c * b, b * d)
+}
+
+pub proof fn ratios_multiply(a: Int, b: Int, c: Int, d: Int) {
+  require b > 0, d > 0
+  claim ratio(a, b).times(ratio(c, d)) == ratio(a * c, b * d)
+
+  (x, y) = (ratio(a, b), ratio(c, d))
+  ratios_compare(x.top * y.top, x.bottom * y.bottom, a * c, b * d)
+}
+
+pub proof fn ratios_divide(a: Int, b: Int, c: Int, d: Int) {
+  require b > 0, c > 0, d > 0
+  claim ratio(c, d).top > 0 and ratio(a, b).divided_by(ratio(c, d)) == ratio(a * d, b * c)
+
+  (x, y) = (ratio(a, b), ratio(c, d))
+  ratios_compare(x.top * y.bottom, x.bottom * y.top, a * d, b * c)
+}
+
+pub proof fn ratio_drops_its_sign(top: Int, bottom: Int) {
+  require bottom > 0
+  claim ratio(top, bottom).abs() == ratio(max(top, -top), bottom)
+
+  x = ratio(top, bottom)
+  ratios_compare(max(x.top, -x.top), x.bottom, max(top, -top), bottom)
+}
+
+pub proof fn order_is_transitive(low: Rational, middle: Rational, high: Rational) {
+  require low.is_at_most(middle), middle.is_at_most(high)
+
+  claim low.is_at_most(high)
+}
