@@ -1,7 +1,10 @@
 // Brightness tables. A table's entries are evenly spaced from black to white and joined by straight
 // lines, so it has an exact value everywhere, even between entries, where the reference often
 // lands.
+part proofs/curve
+
 import ./fraction { Fraction }
+import ./rational { Rational, ratio }
 
 // An entry of `scale` stands for white.
 pub data Curve { entries: List<Int>, scale: Int }
@@ -33,11 +36,79 @@ pub fn Curve.srgb() -> Curve {
   tabulate(x => if x <= 0.04045 { x / 12.92 } else { ((x + 0.055) / 1.055).pow(2.4) })
 }
 
+spec fn Curve.gaps(self) -> Int { @entries.size - 1 }
+
+// Whether x is between the positions of this entry and the next.
+spec fn Curve.line_spans(self, index: Int, x: Rational) -> Bool {
+  0 <= index < @gaps() and index * x.bottom <= x.top * @gaps() <= (index + 1) * x.bottom
+}
+
+// The average of this entry and the next, each weighted by how near x is to it.
+spec fn Curve.on_line(self, index: Int, x: Rational) -> Rational {
+  opaque
+
+  require 0 <= index < @gaps()
+
+  along = x.top * @gaps() - index * x.bottom
+  ratio(@entries[index] * (x.bottom - along) + @entries[index + 1] * along, x.bottom * @scale)
+}
+
+// The table's value at x.
+pub spec fn Curve.at(self, x: Rational) -> Rational {
+  opaque
+
+  require x.is_proportion()
+  claim result.is_proportion()
+
+  index = line_spanning(self, x)
+  proof line_stays_in_range(self, index, x)
+  @on_line(index, x)
+}
+
+// A table is straight between each entry and the next.
+pub proof fn table_is_straight(curve: Curve, index: Int, x: Rational) {
+  require x.is_proportion(), curve.line_spans(index, x)
+  claim curve.at(x) == curve.on_line(index, x)
+
+  other = line_spanning(curve, x)
+  if index != other { lines_meet(curve, min(index, other), max(index, other), x) }
+}
+
+// At an entry's own position, a table gives that entry.
+pub proof fn table_has_its_entries(curve: Curve, index: Int) {
+  require 0 <= index < curve.entries.size
+
+  spec x = ratio(index, curve.entries.size - 1)
+  claim x.is_proportion() and curve.at(x) == ratio(curve.entries[index], curve.scale)
+
+  rational.ratio_is_proportion(index, curve.gaps())
+  line = min(index, curve.gaps() - 1)
+  table_is_straight(curve, line, x)
+  entry = curve.entries[index]
+  prove curve.on_line(line, x) == ratio(entry * x.bottom, x.bottom * curve.scale)
+  rational.ratios_compare(entry * x.bottom, x.bottom * curve.scale, entry, curve.scale)
+}
+
 pub fn Curve.look_up(self, value: Fraction) -> Fraction {
+  claim if value.number().is_proportion() { result.number() == @at(value.number()) }
+
   gaps = @entries.size - 1
 
   // White is at the end of the last line, and not at the start of another.
   index = min(value.round(gaps, :down), gaps - 1)
+  proof if value.number().is_proportion() {
+    table_is_straight(self, index, value.number())
+    rescaling(
+      value.number(),
+      gaps,
+      index,
+      @entries[index + 1] - @entries[index],
+      1,
+      @entries[index],
+      @scale,
+    )
+  }
+
   along = value.mul(Fraction(gaps)).sub(Fraction(index))
   rise = Fraction(@entries[index + 1] - @entries[index])
   along.mul(rise).add(Fraction(@entries[index])).mul(Fraction(1, @scale))
@@ -52,12 +123,49 @@ pub fn Curve.is_invertible(self) -> Bool {
 
 pub type InvertibleCurve = Curve where it.is_invertible()
 
+// Whether the line from this entry to the next rises, and y is between their heights.
+spec fn Curve.line_reaches(self, index: Int, y: Rational) -> Bool {
+  0 <= index < @gaps()
+    and @entries[index] < @entries[index + 1]
+    and @entries[index] * y.bottom <= y.top * @scale <= @entries[index + 1] * y.bottom
+}
+
+// Where the line from this entry to the next has the height y.
+spec fn Curve.solve_line(self, index: Int, y: Rational) -> Rational {
+  opaque
+
+  require @line_reaches(index, y)
+
+  rise = (@entries[index + 1] - @entries[index]) * y.bottom
+  ratio(index * rise + y.top * @scale - @entries[index] * y.bottom, rise * @gaps())
+}
+
+// The x at which the table's value is y.
+pub spec fn inverse_at(curve: InvertibleCurve, y: Rational) -> Rational {
+  opaque
+
+  require y.is_proportion()
+  claim result.is_proportion() and curve.at(result) == y
+
+  index = first_line_reaching(curve, y, 0)
+  proof solution_is_on_line(curve, index, y)
+  proof table_is_straight(curve, index, curve.solve_line(index, y))
+  curve.solve_line(index, y)
+}
+
 // Returns the value for which `look_up` gives this one.
 pub fn look_up_inverse(curve: InvertibleCurve, value: Fraction) -> Fraction {
+  claim if value.number().is_proportion() { result.number() == inverse_at(curve, value.number()) }
+
   gaps = curve.entries.size - 1
   height = value.round(curve.scale, :down)
   index = curve.entries[1..gaps].partition_point(entry => entry <= height)
   rise = curve.entries[index + 1] - curve.entries[index]
+  proof if value.number().is_proportion() {
+    any_line_gives_inverse(curve, index, value.number())
+    rescaling(value.number(), curve.scale, curve.entries[index], 1, rise, index, gaps)
+  }
+
   along =
     value.mul(Fraction(curve.scale)).sub(Fraction(curve.entries[index])).mul(Fraction(1, rise))
   along.add(Fraction(index)).mul(Fraction(1, gaps))

@@ -55,3 +55,6 @@ pub spec fn Rational.abs(self) -> Rational {
   opaque
   ratio(max(@top, -@top), @bottom)
 }
+
+// Whether the number is from 0 to 1, as every shade and opacity is.
+pub spec fn Rational.is_proportion(self) -> Bool { 0 <= @top <= @bottom }

@@ -84,3 +84,11 @@ pub proof fn order_is_transitive(low: Rational, middle: Rational, high: Rational
 
   claim low.is_at_most(high)
 }
+
+pub proof fn is_its_own_ratio(number: Rational) { claim number == ratio(number.top, number.bottom) }
+
+pub proof fn ratio_is_proportion(top: Int, bottom: Int) {
+  require bottom > 0
+
+  claim ratio(top, bottom).is_proportion() == (0 <= top <= bottom)
+}
