@@ -90,13 +90,14 @@ pub proof fn table_has_its_entries(curve: Curve, index: Int) {
 }
 
 pub fn Curve.look_up(self, value: Fraction) -> Fraction {
-  claim if value.number().is_proportion() { result.number() == @at(value.number()) }
+  proved require value.number().is_proportion()
+  claim result.number() == @at(value.number())
 
   gaps = @entries.size - 1
 
   // White is at the end of the last line, and not at the start of another.
   index = min(value.round(gaps, :down), gaps - 1)
-  proof if value.number().is_proportion() {
+  proof {
     table_is_straight(self, index, value.number())
     rescaling(
       value.number(),
@@ -155,13 +156,14 @@ pub spec fn inverse_at(curve: InvertibleCurve, y: Rational) -> Rational {
 
 // Returns the value for which `look_up` gives this one.
 pub fn look_up_inverse(curve: InvertibleCurve, value: Fraction) -> Fraction {
-  claim if value.number().is_proportion() { result.number() == inverse_at(curve, value.number()) }
+  proved require value.number().is_proportion()
+  claim result.number() == inverse_at(curve, value.number())
 
   gaps = curve.entries.size - 1
   height = value.round(curve.scale, :down)
   index = curve.entries[1..gaps].partition_point(entry => entry <= height)
   rise = curve.entries[index + 1] - curve.entries[index]
-  proof if value.number().is_proportion() {
+  proof {
     any_line_gives_inverse(curve, index, value.number())
     rescaling(value.number(), curve.scale, curve.entries[index], 1, rise, index, gaps)
   }

@@ -112,6 +112,15 @@ pub fn Fraction.equals(self, other: Fraction) -> Bool {
   @compare(other) == 0
 }
 
+pub fn Fraction.is_proportion(self) -> Bool {
+  claim result == @number().is_proportion()
+
+  @sign() >= 0 and not Fraction(1).is_less(self)
+}
+
+// A number from 0 to 1.
+pub type Proportion = Fraction where it.is_proportion()
+
 fn Fraction.compare(self, other: Fraction) -> Int {
   @numerator.mul(other.denominator).compare(other.numerator.mul(@denominator))
 }
@@ -151,8 +160,17 @@ pub fn Fraction.round(self, scale: Int, rule: Rounding) -> Int {
 
   // Whatever the rule, rounding moves a value by less than 1, and leaves a whole number alone.
   claim -exact.bottom < result * exact.bottom - exact.top * scale < exact.bottom
+  claim if exact.is_proportion() and scale >= 0 { 0 <= result <= scale }
 
   parts = @numerator.mul_int(scale).div_rem_floor(@denominator) else panic("a denominator is 0")
+  prove if exact.is_proportion() and scale >= 0 {
+    0 <= parts.quotient.value() <= scale
+      and (parts.quotient.value() < scale or parts.remainder.value() == 0)
+  } by {
+    rational.ratio_is_proportion(@top(), @bottom())
+    mul_monotonic(@top(), @bottom(), scale)
+  }
+
   floor = parts.quotient.to_int() else panic("a rounded value doesn't fit in an Int")
   versus_half = parts.remainder.mul_int(2).compare(@denominator)
   rounds_up = match rule {

@@ -1,8 +1,10 @@
 // A pipeline of steps, and the two ways to run one: exactly, or with rounding after each step.
 // Every Fraction here is on a scale where black is 0 and white is 1, whatever the bit depth.
-import ./curve { Curve, InvertibleCurve, look_up_inverse }
-import ./fraction { Fraction, Rounding }
-import ./rational { ratio }
+part model
+
+import ./curve { Curve, InvertibleCurve, inverse_at, look_up_inverse }
+import ./fraction { Fraction, Proportion, Rounding }
+import ./rational { Rational, ratio, whole }
 
 pub const max_bits = 32
 pub type Bits = Int where 1 <= it <= max_bits
@@ -23,10 +25,14 @@ pub fn white(bits: Bits) -> Code {
 
 pub data Pixel { code: Code, bits: Bits } where code <= white(bits)
 
-pub fn Pixel.value(self) -> Fraction { Fraction(@code, white(@bits)) }
+pub fn Pixel.value(self) -> Fraction {
+  claim result.number() == @number()
+
+  Fraction(@code, white(@bits))
+}
 
 // A step's opacity is either the one that's being tested, or a constant.
-pub type Amount = opacity | fixed(Fraction)
+pub type Amount = opacity | fixed(Proportion)
 
 fn Amount.value(self, opacity: Fraction) -> Fraction {
   match self {
@@ -38,8 +44,8 @@ fn Amount.value(self, opacity: Fraction) -> Fraction {
 pub type Operation =
   | multiply(Amount)
   | divide(Amount)
-  | blend(background: Fraction, Amount)
-  | over(background: Fraction, Amount)  // for a value that's already been multiplied by its opacity
+  | blend(background: Proportion, Amount)
+  | over(background: Proportion, Amount)  // for a value that's already multiplied by its opacity
   | convert
   | look_up(Curve)
   | look_up_inverse(InvertibleCurve)
@@ -55,6 +61,9 @@ fn composite(layer: Fraction, background: Fraction, opacity: Fraction) -> Fracti
 
 // Returns the operation's exact result.
 pub fn Operation.apply(self, value: Fraction, opacity: Fraction) -> Fraction {
+  proved require value.number().is_proportion(), opacity.number().is_proportion()
+  claim result.number() == @formula(value.number(), opacity.number())
+
   match self {
     :multiply(amount) => value.mul(amount.value(opacity))
     :divide(amount) => {
@@ -86,9 +95,14 @@ pub data Step { label: Text, operation: Operation, bits: Bits, rounding: Roundin
 
 // Does the operation exactly, and then rounds once.
 pub fn Step.run(self, pixel: Pixel, opacity: Fraction) -> Pixel {
-  spec exact = @operation.apply(pixel.value(), opacity).number()
+  proved require opacity.number().is_proportion()
+  spec exact = @operation.formula(pixel.number(), opacity.number())
   claim result.bits == @bits
   claim @rounding.gives(result.code, exact.top * white(@bits), exact.bottom)
+
+  // So the code is never past white. What's excepted is big's multiplication and division by
+  // halves.
+  claim never panics except ["deep recursion"]
 
   code = @operation.apply(pixel.value(), opacity).round(white(@bits), @rounding)
   Pixel { code, bits: @bits }
@@ -129,6 +143,9 @@ pub fn Pipeline.uses_opacity(self) -> Bool { @steps.any(step => step.operation.u
 pub fn Pipeline.output_bits(self) -> Bits { @steps[@steps.size - 1].bits }
 
 pub fn Pipeline.opacity_value(self, opacity: Code) -> Fraction {
+  require opacity <= white(@opacity_bits)
+  claim result.number() == decoded(opacity, @opacity_bits)
+
   Fraction(opacity, white(@opacity_bits))
 }
 

@@ -1,6 +1,6 @@
 // Reads the text that describes a pipeline. README.md gives the language.
 import ./curve { Curve }
-import ./fraction { Fraction, Rounding }
+import ./fraction { Fraction, Proportion, Rounding }
 import ./pipeline { Amount, Bits, InputBits, Operation, Pipeline, Span, Step, white }
 
 const default_bits = 8
@@ -189,8 +189,8 @@ fn parse_amount(word: Str) -> Amount {
   if word == "opacity" { :opacity } else { :fixed(parse_proportion(word)) }
 }
 
-fn parse_proportion(word: Str) -> Fraction {
-  if Fraction.parse(word) is some(number) and not Fraction(1).is_less(number) { return number }
+fn parse_proportion(word: Str) -> Proportion {
+  if Fraction.parse(word) is some(number) and number.is_proportion() { return number }
   fail Mistake {
     message: "expected a number from 0 to 1, like 0.5, 50% or 128/255, not \"{word}\"",
   }

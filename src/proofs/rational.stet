@@ -92,3 +92,26 @@ pub proof fn ratio_is_proportion(top: Int, bottom: Int) {
 
   claim ratio(top, bottom).is_proportion() == (0 <= top <= bottom)
 }
+
+pub proof fn blend_is_proportion(x: Rational, y: Rational, share: Rational) {
+  require x.is_proportion(), y.is_proportion(), share.is_proportion()
+  claim x.times(share).plus(y.times(whole(1).minus(share))).is_proportion()
+
+  rest = share.bottom - share.top
+  (a, b) = (x.top * share.top, x.bottom * share.bottom)
+  (c, d) = (y.top * rest, y.bottom * share.bottom)
+  is_its_own_ratio(y)
+  prove whole(1).minus(share) == ratio(rest, share.bottom)
+  prove x.times(share) == ratio(a, b)
+  ratios_multiply(y.top, y.bottom, rest, share.bottom)
+  ratios_add(a, b, c, d)
+  mul_monotonic(x.top, x.bottom, share.top * d)
+  mul_monotonic(y.top, y.bottom, rest * b)
+  ratio_is_proportion(a * d + c * b, b * d)
+}
+
+pub proof fn stays_nonnegative(x: Rational, y: Rational) {
+  require x.top >= 0, y.top >= 0
+
+  claim x.plus(y).top >= 0 and x.times(y).top >= 0
+}
