@@ -139,6 +139,25 @@ pub spec fn Rounding.gives(self, whole: Int, top: Int, bottom: Int) -> Bool {
   }
 }
 
+// What the rule makes of value * scale. No other whole number meets the rule.
+pub spec fn Rounding.rounded(self, value: Rational, scale: Int) -> Int {
+  opaque
+
+  require value.is_proportion(), scale >= 0
+  claim 0 <= result <= scale and @gives(result, value.top * scale, value.bottom)
+
+  floor = value.top * scale / value.bottom
+  proof mul_monotonic(value.top, value.bottom, scale)
+  if @gives(floor, value.top * scale, value.bottom) { floor } else { floor + 1 }
+}
+
+pub proof fn rule_has_one_answer(rule: Rounding, one: Int, other: Int, top: Int, bottom: Int) {
+  require bottom > 0, rule.gives(one, top, bottom), rule.gives(other, top, bottom)
+  claim one == other
+
+  prove other - 1 <= one <= other + 1
+}
+
 proof fn rule_ignores_form(rule: Rounding, whole: Int, top: Int, bottom: Int, scale: Int) {
   require bottom > 0, rule.gives(whole, top * scale, bottom)
 
@@ -160,7 +179,9 @@ pub fn Fraction.round(self, scale: Int, rule: Rounding) -> Int {
 
   // Whatever the rule, rounding moves a value by less than 1, and leaves a whole number alone.
   claim -exact.bottom < result * exact.bottom - exact.top * scale < exact.bottom
-  claim if exact.is_proportion() and scale >= 0 { 0 <= result <= scale }
+  claim if exact.is_proportion() and scale >= 0 { result == rule.rounded(exact, scale) } by {
+    rule_has_one_answer(rule, result, rule.rounded(exact, scale), exact.top * scale, exact.bottom)
+  }
 
   parts = @numerator.mul_int(scale).div_rem_floor(@denominator) else panic("a denominator is 0")
   prove if exact.is_proportion() and scale >= 0 {

@@ -59,3 +59,61 @@ pub spec fn Operation.formula(self, v: Rational, opacity: Rational) -> Rational 
     :look_up_inverse(curve) => inverse_at(curve, v)
   }
 }
+
+// A step stores its formula's result, rounded once, by its own rule and to its own depth.
+pub spec fn Step.true_result(self, pixel: Pixel, opacity: Rational) -> Pixel {
+  opaque
+
+  require opacity.is_proportion()
+  claim result.bits == @bits
+
+  exact = @operation.formula(pixel.number(), opacity)
+  Pixel { code: @rounding.rounded(exact, (1 << @bits) - 1), bits: @bits }
+}
+
+spec fn Pipeline.true_opacity(self, input: Input) -> Rational {
+  decoded(input.opacity, @opacity_bits)
+}
+
+// What's stored after the first `count` steps, each of which takes the result of the one before.
+pub spec fn Pipeline.true_stored(self, input: Input, count: Int) -> Pixel {
+  require @tests(input), 0 <= count <= @steps.size
+  decreases count
+
+  if count == 0 { return Pixel { code: input.shade, bits: @input_bits } }
+  @steps[count - 1].true_result(@true_stored(input, count - 1), @true_opacity(input))
+}
+
+// The value after the first `count` steps, if only the first `rounded` of them round.
+pub spec fn Pipeline.true_value(self, input: Input, rounded: Int, count: Int) -> Rational {
+  require @tests(input), 0 <= rounded <= count <= @steps.size
+  decreases count
+  claim result.is_proportion()
+
+  if count == rounded { return @true_stored(input, count).number() }
+  @steps[count - 1].operation.formula(@true_value(input, rounded, count - 1), @true_opacity(input))
+}
+
+pub spec fn Pipeline.true_output(self, input: Input) -> Pixel {
+  require @tests(input)
+
+  @true_stored(input, @steps.size)
+}
+
+pub spec fn Pipeline.true_reference(self, input: Input) -> Rational {
+  require @tests(input)
+
+  @true_value(input, 0, @steps.size)
+}
+
+pub spec fn Pipeline.true_drift(self, input: Input) -> Rational {
+  require @tests(input)
+
+  @true_output(input).number().minus(@true_reference(input))
+}
+
+pub spec fn Pipeline.true_error(self, input: Input) -> Rational {
+  require @tests(input)
+
+  @true_drift(input).abs()
+}

@@ -130,7 +130,7 @@ pub fn Pipeline.shades(self) -> Span {
 }
 
 // Whether the input is one of those that a report has to cover.
-pub spec fn Pipeline.tests(self, input: Input) -> Bool {
+pub fn Pipeline.tests(self, input: Input) -> Bool {
   input.shade < 1 << @input_bits and @opacities.first <= input.opacity <= @opacities.last
 }
 
@@ -151,33 +151,64 @@ pub fn Pipeline.opacity_value(self, opacity: Code) -> Fraction {
 
 // Returns what's stored after the first `count` steps.
 pub fn Pipeline.stored_after(self, input: Input, count: Size) -> Pixel {
+  require @tests(input), count <= @steps.size
+  claim result == @true_stored(input, count)
+  claim never panics except ["deep recursion"]
+
   opacity = @opacity_value(input.opacity)
   var pixel = Pixel { code: input.shade, bits: @input_bits }
-  for step in @steps[..count] { pixel = step.run(pixel, opacity) }
+  for index in 0..count {
+    invariant pixel == @true_stored(input, index)
+
+    pixel = @steps[index].run(pixel, opacity)
+  }
+
   pixel
 }
 
 // Returns the result if the first `count` steps round, and the others are exact.
 pub fn Pipeline.exact_after(self, input: Input, count: Size) -> Fraction {
+  require @tests(input), count <= @steps.size
+  claim result.number() == @true_value(input, count, @steps.size)
+  claim never panics except ["deep recursion"]
+
   opacity = @opacity_value(input.opacity)
   var value = @stored_after(input, count).value()
-  for step in @steps[count..] { value = step.operation.apply(value, opacity) }
+  for index in count..@steps.size {
+    invariant value.number() == @true_value(input, count, index)
+
+    value = @steps[index].operation.apply(value, opacity)
+  }
+
   value
 }
 
-pub fn Pipeline.output(self, input: Input) -> Pixel { @stored_after(input, @steps.size) }
-pub fn Pipeline.reference(self, input: Input) -> Fraction { @exact_after(input, 0) }
+pub fn Pipeline.output(self, input: Input) -> Pixel {
+  require @tests(input)
+  claim result == @true_output(input) and result.bits == @output_bits()
+
+  @stored_after(input, @steps.size)
+}
+
+pub fn Pipeline.reference(self, input: Input) -> Fraction {
+  require @tests(input)
+  claim result.number() == @true_reference(input)
+
+  @exact_after(input, 0)
+}
 
 // Returns how much lighter the output is than the reference, which is negative if it's darker.
 pub fn Pipeline.drift(self, input: Input) -> Fraction {
+  require @tests(input)
+  claim result.number() == @true_drift(input)
+
   @output(input).value().sub(@reference(input))
 }
 
 // Returns the distance between the output and the reference.
 pub fn Pipeline.error(self, input: Input) -> Fraction {
-  spec stored = @output(input)
-  claim result.number()
-    == ratio(stored.code, white(stored.bits)).minus(@reference(input).number()).abs()
+  require @tests(input)
+  claim result.number() == @true_error(input)
 
   @drift(input).abs()
 }

@@ -6,21 +6,33 @@ pub type Verdict =
   | lossy(first_changed: Input)
   | not_a_round_trip  // The output has another depth than the input.
 
+spec fn comes_back(pipeline: Pipeline, input: Input) -> Bool {
+  pipeline.tests(input)
+    and pipeline.true_output(input).code == input.shade
+    and pipeline.true_output(input).bits == pipeline.input_bits
+}
+
 pub fn verdict(pipeline: Pipeline) -> Verdict {
   claim (result is :not_a_round_trip) == (pipeline.output_bits() != pipeline.input_bits)
   claim if result is :lossless {
     every input: Input {
-      if pipeline.tests(input) { pipeline.output(input).code == input.shade }
+      if pipeline.tests(input) { comes_back(pipeline, input) }
     }
   }
 
-  claim if result is :lossy(input) {
-    pipeline.tests(input) and pipeline.output(input).code != input.shade
-  }
+  claim if result is :lossy(input) { pipeline.tests(input) and not comes_back(pipeline, input) }
 
   if pipeline.output_bits() != pipeline.input_bits { return :not_a_round_trip }
-  for opacity in pipeline.opacities.first..=pipeline.opacities.last {
-    for shade in 0..=pipeline.shades().last {
+  for opacity in pipeline.opacities.first..pipeline.opacities.last + 1 {
+    for shade in 0..pipeline.shades().size() {
+      // Every input that has been tried so far came back.
+      invariant every tried: Input {
+        if pipeline.tests(tried)
+            and (tried.opacity < opacity or (tried.opacity == opacity and tried.shade < shade)) {
+          comes_back(pipeline, tried)
+        }
+      }
+
       input = Input { shade, opacity }
       if pipeline.output(input).code != shade { return :lossy(input) }
     }

@@ -11,7 +11,7 @@ pub data Errors { worst_input: Input, worst: Fraction, mean: Fraction, mean_drif
 
 // Whether this input's error is no more than `bound`.
 pub spec fn is_within(pipeline: Pipeline, input: Input, bound: Fraction) -> Bool {
-  pipeline.error(input) returns _ and pipeline.error(input).number().is_at_most(bound.number())
+  pipeline.tests(input) and pipeline.true_error(input).is_at_most(bound.number())
 }
 
 proof fn larger_bound_holds(pipeline: Pipeline, bound: Fraction, larger: Fraction) {
@@ -19,19 +19,17 @@ proof fn larger_bound_holds(pipeline: Pipeline, bound: Fraction, larger: Fractio
   claim every input: Input {
     if is_within(pipeline, input, bound) { is_within(pipeline, input, larger) }
   } by {
-    if pipeline.error(input) returns error {
-      if error.number().is_at_most(bound.number()) {
-        rational.order_is_transitive(error.number(), bound.number(), larger.number())
-      }
-    }
+    rational.order_is_transitive(pipeline.true_error(input), bound.number(), larger.number())
   }
 }
 
 // Measures a block of inputs. If several tie for the worst, it names the one with the lowest
 // opacity, and then the lowest shade.
 pub fn measure_block(pipeline: Pipeline, shades: Span, opacities: Span) -> Errors {
+  require shades.last <= pipeline.shades().last
+  require pipeline.opacities.has(opacities.first), pipeline.opacities.has(opacities.last)
   claim shades.has(result.worst_input.shade) and opacities.has(result.worst_input.opacity)
-  claim result.worst == pipeline.error(result.worst_input)
+  claim result.worst.number() == pipeline.true_error(result.worst_input)
   claim every opacity in opacities.first..=opacities.last {
     every shade in shades.first..=shades.last {
       is_within(pipeline, Input { shade, opacity }, result.worst)
@@ -44,7 +42,8 @@ pub fn measure_block(pipeline: Pipeline, shades: Span, opacities: Span) -> Error
   for opacity in opacities.first..opacities.last + 1 {
     for shade in shades.first..shades.last + 1 {
       // `worst` belongs to `worst_input`, and no input that has been tried so far beats it.
-      invariant worst == pipeline.error(worst_input)
+      invariant shades.has(worst_input.shade) and opacities.has(worst_input.opacity)
+      invariant worst.number() == pipeline.true_error(worst_input)
       invariant every row in opacities.first..=opacity {
         every column in shades.first..=shades.last {
           if row < opacity or column < shade {
@@ -78,7 +77,7 @@ pub fn measure_block(pipeline: Pipeline, shades: Span, opacities: Span) -> Error
 
 pub fn measure(pipeline: Pipeline) -> Errors {
   claim pipeline.tests(result.worst_input)
-  claim result.worst == pipeline.error(result.worst_input)
+  claim result.worst.number() == pipeline.true_error(result.worst_input)
   claim every input: Input {
     if pipeline.tests(input) { is_within(pipeline, input, result.worst) }
   }
