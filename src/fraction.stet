@@ -179,18 +179,23 @@ pub fn Fraction.round(self, scale: Int, rule: Rounding) -> Int {
 
   // Whatever the rule, rounding moves a value by less than 1, and leaves a whole number alone.
   claim -exact.bottom < result * exact.bottom - exact.top * scale < exact.bottom
+  claim if exact.abs().is_proportion() and scale >= 0 { -scale <= result <= scale }
   claim if exact.is_proportion() and scale >= 0 { result == rule.rounded(exact, scale) } by {
     rule_has_one_answer(rule, result, rule.rounded(exact, scale), exact.top * scale, exact.bottom)
   }
 
   parts = @numerator.mul_int(scale).div_rem_floor(@denominator) else panic("a denominator is 0")
-  prove if exact.is_proportion() and scale >= 0 {
-    0 <= parts.quotient.value() <= scale
+  prove if exact.abs().is_proportion() and scale >= 0 {
+    -scale <= parts.quotient.value() <= scale
       and (parts.quotient.value() < scale or parts.remainder.value() == 0)
   } by {
-    rational.ratio_is_proportion(@top(), @bottom())
+    rational.ratio_drops_its_sign(@top(), @bottom())
+    rational.ratio_is_proportion(max(@top(), -@top()), @bottom())
     mul_monotonic(@top(), @bottom(), scale)
+    mul_monotonic(-@bottom(), @top(), scale)
   }
+
+  prove if exact.is_proportion() { exact.abs().is_proportion() }
 
   floor = parts.quotient.to_int() else panic("a rounded value doesn't fit in an Int")
   versus_half = parts.remainder.mul_int(2).compare(@denominator)

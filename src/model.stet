@@ -109,6 +109,11 @@ pub spec fn Pipeline.true_reference(self, input: Input) -> Rational {
 pub spec fn Pipeline.true_drift(self, input: Input) -> Rational {
   require @tests(input)
 
+  // No output is further from its reference than black is from white.
+  claim result.abs().is_proportion()
+
+  proof rational.proportions_are_close(@true_output(input).number(), @true_reference(input))
+
   @true_output(input).number().minus(@true_reference(input))
 }
 

@@ -21,6 +21,8 @@ pub fn verdict(pipeline: Pipeline) -> Verdict {
   }
 
   claim if result is :lossy(input) { pipeline.tests(input) and not comes_back(pipeline, input) }
+  claim never panics except ["deep recursion"]
+  claim terminates
 
   if pipeline.output_bits() != pipeline.input_bits { return :not_a_round_trip }
   for opacity in pipeline.opacities.first..pipeline.opacities.last + 1 {

@@ -36,6 +36,8 @@ pub fn measure_block(pipeline: Pipeline, shades: Span, opacities: Span) -> Error
     }
   }
 
+  claim never panics except ["deep recursion"]
+
   var worst_input = Input { shade: shades.first, opacity: opacities.first }
   var worst = pipeline.error(worst_input)
   var total_error: i128 = 0, total_drift: i128 = 0
@@ -51,6 +53,11 @@ pub fn measure_block(pipeline: Pipeline, shades: Span, opacities: Span) -> Error
           }
         }
       }
+
+      // The totals can't overflow, and their means fit in an Int.
+      spec limit = ((opacity - opacities.first) * shades.size() + shade - shades.first) * mean_scale
+
+      invariant -total_error <= total_drift <= total_error <= limit
 
       input = Input { shade, opacity }
       drift = pipeline.drift(input)
@@ -81,6 +88,9 @@ pub fn measure(pipeline: Pipeline) -> Errors {
   claim every input: Input {
     if pipeline.tests(input) { is_within(pipeline, input, result.worst) }
   }
+
+  claim never panics except ["deep recursion"]
+  claim terminates
 
   measure_block(pipeline, pipeline.shades(), pipeline.opacities)
 }

@@ -115,3 +115,13 @@ pub proof fn stays_nonnegative(x: Rational, y: Rational) {
 
   claim x.plus(y).top >= 0 and x.times(y).top >= 0
 }
+
+pub proof fn proportions_are_close(x: Rational, y: Rational) {
+  require x.is_proportion(), y.is_proportion()
+  claim x.minus(y).abs().is_proportion()
+
+  (top, bottom) = (x.top * y.bottom - y.top * x.bottom, x.bottom * y.bottom)
+  prove -bottom <= top <= bottom
+  ratio_drops_its_sign(top, bottom)
+  ratio_is_proportion(max(top, -top), bottom)
+}
