@@ -1,11 +1,56 @@
 // Splits one input's error among the steps that caused it.
 import ./fraction { Fraction }
 import ./pipeline { Input, Pipeline }
+import ./rational { Rational, whole }
 
 // A step's share is how far the output moves when that step starts to round, given that the steps
 // before it round and those after it don't. So it includes whatever later steps do to magnify the
-// rounding, and the shares add up to the drift.
+// rounding.
+spec fn true_share(pipeline: Pipeline, input: Input, index: Int) -> Rational {
+  require pipeline.tests(input), 0 <= index < pipeline.steps.size
+
+  end = pipeline.steps.size
+  pipeline.true_value(input, index + 1, end).minus(pipeline.true_value(input, index, end))
+}
+
+// The sum of the first `count` parts.
+spec fn total(parts: [Fraction], count: Int) -> Rational {
+  require 0 <= count <= parts.size
+
+  if count == 0 { whole(0) } else { total(parts, count - 1).plus(parts[count - 1].number()) }
+}
+
+// Each share starts from where the one before it ended.
+proof fn shares_add_up(pipeline: Pipeline, input: Input, parts: [Fraction], count: Int) {
+  require pipeline.tests(input), 0 <= count <= parts.size, parts.size == pipeline.steps.size
+  require every index, share in parts { share.number() == true_share(pipeline, input, index) }
+  decreases count
+
+  spec reached = pipeline.true_value(input, count, parts.size)
+  spec reference = pipeline.true_reference(input)
+  claim total(parts, count) == reached.minus(reference)
+
+  if count == 0 {
+    rational.minus_itself(reference)
+  } else {
+    shares_add_up(pipeline, input, parts, count - 1)
+    rational.differences_join(reference, pipeline.true_value(input, count - 1, parts.size), reached)
+  }
+}
+
 pub fn shares(pipeline: Pipeline, input: Input) -> List<Fraction> {
+  require pipeline.tests(input)
+  claim result.size == pipeline.steps.size
+  claim every index, share in result { share.number() == true_share(pipeline, input, index) }
+
+  // None of the error is left out, or counted twice.
+  claim total(result, result.size) == pipeline.true_drift(input) by {
+    shares_add_up(pipeline, input, result, result.size)
+  }
+
+  claim never panics except ["deep recursion"]
+  claim terminates
+
   List.filled_by(
     pipeline.steps.size,
     index => pipeline.exact_after(input, index + 1).sub(pipeline.exact_after(input, index)),

@@ -125,3 +125,18 @@ pub proof fn proportions_are_close(x: Rational, y: Rational) {
   ratio_drops_its_sign(top, bottom)
   ratio_is_proportion(max(top, -top), bottom)
 }
+
+pub proof fn minus_itself(x: Rational) {
+  claim x.minus(x) == whole(0)
+
+  ratios_compare(0, x.bottom * x.bottom, 0, 1)
+}
+
+pub proof fn differences_join(x: Rational, y: Rational, z: Rational) {
+  claim y.minus(x).plus(z.minus(y)) == z.minus(x)
+
+  (a, b) = (y.top * x.bottom - x.top * y.bottom, y.bottom * x.bottom)
+  (c, d) = (z.top * y.bottom - y.top * z.bottom, z.bottom * y.bottom)
+  ratios_add(a, b, c, d)
+  ratios_compare(a * d + c * b, b * d, z.top * x.bottom - x.top * z.bottom, z.bottom * x.bottom)
+}
