@@ -1,12 +1,32 @@
 // Lists the bands at one opacity. A band is all the shades that come out as the same value.
 import unicode
+import ./distinct
 import ./fraction { Fraction }
 import ./pipeline { Code, Input, Pipeline }
 import ./survivors
 import ./wording { in_levels }
 
+// Returns the inputs that come out as each code.
+fn bands_of(pipeline: Pipeline, inputs: [Input]) -> Map<Code, List<Input>> {
+  require pipeline.tests_all(inputs)
+  claim result.size == survivors.true_count(pipeline, inputs, pipeline.steps.size)
+
+  spec codes = inputs.map(input => Int(pipeline.true_stored(input, pipeline.steps.size).code))
+  var bands = Map<Code, List<Input>>()
+  for index, input in inputs {
+    // The bands' codes are just those that have come out so far.
+    invariant every code in codes[..index] { bands.has(code) }
+    invariant every code, _ in bands { codes[..index].has(code) }
+
+    bands.get_or_insert(pipeline.output(input).code, []).push(input)
+  }
+
+  proof distinct.counts_agree(codes, bands.entry_list().map(band => Int(band.key)))
+  bands
+}
+
 pub fn list_bands(pipeline: Pipeline, opacity: Code) -> Text {
-  bands = pipeline.inputs_at(opacity).group_by(input => pipeline.output(input).code)
+  bands = bands_of(pipeline, pipeline.inputs_at(opacity))
   var rows: List<List<Text>> = [["shades", "output", "reference", "drift", "merged by"]]
   for output, inputs in bands { rows.push(band_row(pipeline, output, inputs)) }
   listing = unicode.format_table(rows, [:right, :right, :right, :right, :left])

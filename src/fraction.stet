@@ -101,14 +101,12 @@ pub fn Fraction.sign(self) -> Int {
 pub fn Fraction.is_less(self, other: Fraction) -> Bool {
   claim result == not other.number().is_at_most(@number())
 
-  proof rational.ratios_compare(other.top(), other.bottom(), @top(), @bottom())
   @compare(other) < 0
 }
 
 pub fn Fraction.equals(self, other: Fraction) -> Bool {
   claim result == (@number() == other.number())
 
-  proof rational.ratios_compare(@top(), @bottom(), other.top(), other.bottom())
   @compare(other) == 0
 }
 
@@ -121,7 +119,12 @@ pub fn Fraction.is_proportion(self) -> Bool {
 // A number from 0 to 1.
 pub type Proportion = Fraction where it.is_proportion()
 
-fn Fraction.compare(self, other: Fraction) -> Int {
+// Returns -1, 0 or 1, as this fraction is less than, equal to or greater than the other.
+pub fn Fraction.compare(self, other: Fraction) -> Int {
+  claim (result < 0) == not other.number().is_at_most(@number())
+  claim (result == 0) == (@number() == other.number())
+
+  proof rational.ratios_compare(other.top(), other.bottom(), @top(), @bottom())
   @numerator.mul(other.denominator).compare(other.numerator.mul(@denominator))
 }
 

@@ -134,7 +134,12 @@ pub fn Pipeline.tests(self, input: Input) -> Bool {
   input.shade < 1 << @input_bits and @opacities.first <= input.opacity <= @opacities.last
 }
 
+pub fn Pipeline.tests_all(self, inputs: [Input]) -> Bool { inputs.all(input => @tests(input)) }
+
 pub fn Pipeline.inputs_at(self, opacity: Code) -> List<Input> {
+  claim result.size == 1 << @input_bits
+  claim every shade, input in result { input.shade == shade and input.opacity == opacity }
+
   List.filled_by(@shades().size(), shade => Input { shade, opacity })
 }
 

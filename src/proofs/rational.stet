@@ -140,3 +140,12 @@ pub proof fn differences_join(x: Rational, y: Rational, z: Rational) {
   ratios_add(a, b, c, d)
   ratios_compare(a * d + c * b, b * d, z.top * x.bottom - x.top * z.bottom, z.bottom * x.bottom)
 }
+
+pub proof fn order_is_total(x: Rational, y: Rational) {
+  claim x.is_at_most(y) or y.is_at_most(x)
+  claim (x.is_at_most(y) and y.is_at_most(x)) == (x == y)
+
+  is_its_own_ratio(x)
+  is_its_own_ratio(y)
+  ratios_compare(x.top, x.bottom, y.top, y.bottom)
+}
