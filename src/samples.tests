@@ -13,18 +13,35 @@ pub table SampleOperation | text: Str {
   keep                    | "multiply by 1"
   zigzag                  | "table 1 7 2 2 5 of 7"
   inverse                 | "inverse table 0 1 4 9 of 9"
+  to_linear               | "table srgb"
+  to_srgb                 | "inverse table srgb"
+  gamma                   | "table gamma 1/2.2"
+  inverse_gamma           | "inverse table gamma 2.2"
 }
 
 pub type SampleInputBits = Int where 1 <= it <= 4
 pub type SampleBits = Int where 1 <= it <= 6
 pub data SampleStep { operation: SampleOperation, bits: SampleBits?, rounding: Rounding }
 pub type SampleSteps = List<SampleStep> where 1 <= it.size <= 5
-pub data Sample { input_bits: SampleInputBits, opacity_bits: SampleInputBits, steps: SampleSteps }
+
+// `range` narrows the opacities. Its ends may be in either order, and are wrapped to fit the depth.
+pub data Sample {
+  input_bits: SampleInputBits,
+  opacity_bits: SampleInputBits,
+  range: (u8, u8)?,
+  steps: SampleSteps,
+}
+
+fn Sample.range_clause(self) -> Text {
+  some((one, other)) = @range else return ""
+  ends = [one, other].map(end => Int(end) % (1 << @opacity_bits)).sorted()
+  ", from {ends[0]} to {ends[1]}"
+}
 
 pub fn Sample.pipeline(self) -> Pipeline {
   var text = "input {@input_bits} bits\n"
   if @steps.any(step => step.operation.text.contains("opacity")) {
-    text.add("opacity {@opacity_bits} bits\n")
+    text.add("opacity {@opacity_bits} bits{@range_clause()}\n")
   }
 
   for step in @steps {
