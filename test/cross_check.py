@@ -4,13 +4,36 @@ import os
 import random
 import re
 import subprocess
+from itertools import zip_longest
 
+import expected
 from model import OPERATIONS, ROUNDING, Pipeline, white
+
+draw = random.Random(1)
+
+
+def run(p, command, *args):
+    return subprocess.run([os.environ["PROGRAM"], command, "-", *map(str, args)], input=p.text(),
+                          encoding="utf-8", stdout=subprocess.PIPE, check=True).stdout
+
+
+def compare(p, args, lines):
+    printed = run(p, *args)
+    for got, wanted in zip_longest(filter(None, printed.splitlines()), lines, fillvalue=""):
+        assert got.split() == wanted.split(), f"expected {wanted!r}, not {got!r}, from {args} on\n{p.text()}\n{printed}"
 
 
 def check(p):
-    report = subprocess.run([os.environ["PROGRAM"], "report", "-"], input=p.text(), encoding="utf-8",
-                            capture_output=True, check=True).stdout
+    check_report(p)
+    opacity = draw.choice(p.opacities)
+    option = ["--opacity", opacity] * p.uses_opacity
+    compare(p, ["shades", *option], expected.shades(p, opacity))
+    traced = draw.choices(p.shades, k=draw.randint(1, 3))
+    compare(p, ["trace", *traced, *option], expected.trace(p, traced, opacity))
+
+
+def check_report(p):
+    report = run(p, "report")
 
     def expect(pattern):
         assert re.search(pattern, report, re.M), f"expected {pattern!r} for\n{p.text()}\n{report}"
@@ -39,7 +62,7 @@ def check(p):
         expect(rf"^  {i + 1}[.] .* {step.bits} to {step.bits + 4} +{thousandths // 1000}[.]{thousandths % 1000:03} ")
 
 
-def random_pipeline(draw):
+def random_pipeline():
     input_bits, opacity_bits, span = draw.randint(1, 5), draw.randint(1, 3), None
     if draw.random() < 0.5:
         opacity_bits = draw.choice([2, 3, 8, 16])
@@ -58,6 +81,5 @@ check(Pipeline(8, 8, (3, 21), FAINT))
 check(Pipeline(8, 1, None, [("convert", 10, "up"), ("convert", 8, "down")]))
 check(Pipeline(8, 1, None, [("table srgb", 8, "nearest"), ("inverse table srgb", 8, "nearest")]))
 check(Pipeline(10, 1, None, [("table gamma 2.2", 12, "even")]))
-draw = random.Random(1)
 for _ in range(300):
-    check(random_pipeline(draw))
+    check(random_pipeline())

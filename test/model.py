@@ -92,6 +92,24 @@ class Pipeline:
             values.append((step.rounded if i < rounded_steps else step.exact)(values[-1], opacity))
         return values
 
+    def cases_at(self, opacity):
+        return [(shade, opacity) for shade in self.shades]
+
+    def output(self, case):
+        return int(self.stored[case][-1] * self.output_white)
+
+    def shares(self, case):
+        outputs = [self.run(case, count)[-1] * self.output_white for count in range(len(self.steps) + 1)]
+        return [after - before for before, after in zip(outputs, outputs[1:])]
+
+    def survivors(self, cases):
+        """Counts the different values at the start and after each step."""
+        return [len(set(column)) for column in zip(*(self.stored[case] for case in cases))]
+
+    def losses(self, cases):
+        counts = self.survivors(cases)
+        return [before - after for before, after in zip(counts, counts[1:])]
+
     def error(self, case):
         return abs(self.drift[case])
 
