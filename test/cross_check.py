@@ -2,7 +2,6 @@
 """Compares what the built program, $PROGRAM, prints with the answers of model.py."""
 import os
 import random
-import re
 import subprocess
 from itertools import zip_longest
 
@@ -20,46 +19,19 @@ def run(p, command, *args):
 def compare(p, args, lines):
     printed = run(p, *args)
     for got, wanted in zip_longest(filter(None, printed.splitlines()), lines, fillvalue=""):
-        assert got.split() == wanted.split(), f"expected {wanted!r}, not {got!r}, from {args} on\n{p.text()}\n{printed}"
+        choices = [wanted] if isinstance(wanted, str) else wanted
+        assert got.split() in [choice.split() for choice in choices], \
+            f"expected {wanted!r}, not {got!r}, from {args} on\n{p.text()}\n{printed}"
 
 
 def check(p):
-    check_report(p)
+    extra = draw.choice([1, 4, 4, 31])
+    compare(p, ["report", "--extra-bits", extra], expected.report(p, extra))
     opacity = draw.choice(p.opacities)
     option = ["--opacity", opacity] * p.uses_opacity
     compare(p, ["shades", *option], expected.shades(p, opacity))
     traced = draw.choices(p.shades, k=draw.randint(1, 3))
     compare(p, ["trace", *traced, *option], expected.trace(p, traced, opacity))
-
-
-def check_report(p):
-    report = run(p, "report")
-
-    def expect(pattern):
-        assert re.search(pattern, report, re.M), f"expected {pattern!r} for\n{p.text()}\n{report}"
-
-    shade, opacity = max(p.cases, key=p.error)
-    worst = p.worst_error()
-    amount = f"{worst} levels?" if worst.denominator == 1 else rf"\S+ levels \(exactly {worst}\)"
-    expect(f"^Worst error: {amount}, from shade {shade}" + (f" at opacity {opacity}/{p.full}$" if p.uses_opacity else "$"))
-
-    changed = sum(values[-1] != values[0] for values in p.stored.values())
-    if p.steps[-1].bits != p.input_bits:
-        expect("^Round trip: none")
-    elif changed:
-        expect(f"^Round trip: lossy\n  Inputs that change: {changed:,} of {len(p.cases):,}[.]")
-    else:
-        expect("^Round trip: lossless$")
-
-    for opacity in {p.opacities[0], 1, p.opacities[-1]} & set(p.opacities):
-        counts = [len({p.stored[shade, opacity][i + 1] for shade in p.shades}) for i in range(len(p.steps))]
-        cells = [opacity] * p.uses_opacity + counts + [len({p.exact[shade, opacity][-1] for shade in p.shades})]
-        expect("^ +" + " +".join(map(str, cells)) + "$")
-
-    for i, step in enumerate(p.steps):
-        thousandths = ROUNDING["nearest"](p.widened([i], 4).worst_error() * p.output_white * 1000
-                                          / p.widened([i], 4).output_white)
-        expect(rf"^  {i + 1}[.] .* {step.bits} to {step.bits + 4} +{thousandths // 1000}[.]{thousandths % 1000:03} ")
 
 
 def random_pipeline():

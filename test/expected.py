@@ -1,5 +1,10 @@
-"""The lines that each command should print for a model.Pipeline, apart from their spacing."""
-from itertools import groupby
+"""The lines that each command should print for a model.Pipeline, apart from their spacing.
+
+A line that holds a mean is a set, of the one or two ways in which it may be printed.
+"""
+import math
+from fractions import Fraction as F
+from itertools import groupby, product
 
 from model import ROUNDING, white
 
@@ -87,3 +92,117 @@ def shades(p, opacity):
         drifts = extent([p.drift[case] for case in band], signed)
         steps = ", ".join(f"step {i + 1}" for i, lost in enumerate(p.losses(band)) if lost)
         yield f"{ranges([shade for shade, _ in band])} {output} {references} {drifts} {steps}"
+
+
+def approximately(mean):
+    """A mean may be off by a millionth of a level, so one that's halfway can print in two ways."""
+    return {three_places(max(mean + slack, 0)) for slack in (F(-1, 10**6), F(1, 10**6))}
+
+
+def tested_inputs(p):
+    opacities = f" at opacities {p.opacities[0]} to {p.opacities[-1]} (of {p.full})"
+    return f"shades 0 to {p.shades[-1]}" + opacities * p.uses_opacity
+
+
+def worst_error(p):
+    case = max(p.cases, key=p.error)
+    worst = p.error(case)
+    exactly = f" (exactly {worst})" * (worst.denominator > 1)
+    yield f"Worst error: {counted(worst, 'level')}{exactly}, from {case_name(p, case)}"
+    if not worst:
+        yield "Every output is exact."
+        return
+    yield from walk_through(p, case)
+    yield {f"Over all inputs, the mean error is {mean} levels." for mean in approximately(p.mean_error())}
+
+
+def parts(codes, count):
+    size = math.ceil(len(codes) / count)
+    return [codes[start:start + size] for start in range(0, len(codes), size)]
+
+
+def size_symbol(drifts):
+    worst = max(map(abs, drifts))
+    return "·▁▂▃▄▅▆▇█"[sum(worst > limit for limit in [0, F(1, 2), 1, 2, 4, 8, 16, 32])]
+
+
+def lean_symbol(drifts):
+    mean = round(sum(drifts) / len(drifts), 3)
+    return "·" if abs(mean) <= F(1, 10) else "+" if mean > 0 else "-"
+
+
+def maps(p):
+    if len(p.opacities) > 1:
+        axis, rows = "opacity", [(part, p.shades, part) for part in parts(p.opacities, 16)]
+    else:
+        row_count = min(math.ceil(len(p.shades) / 32), 16)
+        axis, rows = "shades", [(part, part, p.opacities) for part in parts(p.shades, row_count)]
+    per_cell = math.ceil(len(rows[0][1]) / 32)
+    yield f"Error maps, with {counted(per_cell, 'shade')} to a cell and darker shades on the left"
+    yield f"{axis} worst error mean drift"
+    for name, row_shades, opacities in rows:
+        cells = [[p.drift[case] for case in product(part, opacities)] for part in parts(row_shades, 32)]
+        yield f"{ranges(name)} {''.join(map(size_symbol, cells))} {''.join(map(lean_symbol, cells))}"
+    yield "Worst, in levels: · none ▁ up to 1/2 ▂ 1 ▃ 2 ▄ 4 ▅ 8 ▆ 16 ▇ 32 █ more"
+    yield "Mean drift: - darker + lighter · within 0.1 of a level"
+
+
+def round_trip(p):
+    if p.steps[-1].bits != p.input_bits:
+        yield f"Round trip: none, since {p.input_bits}-bit shades come out as {p.steps[-1].bits}-bit ones"
+        return
+    changed = [case for case in p.cases if p.output(case) != case[0]]
+    if not changed:
+        yield "Round trip: lossless"
+        yield f"All of {tested_inputs(p)} come back unchanged."
+        return
+    yield "Round trip: lossy"
+    yield (f"Inputs that change: {len(changed):,} of {len(p.cases):,}. "
+           f"The first is {case_name(p, changed[0])}, which comes back as {p.output(changed[0])}.")
+    if by_design := sum(p.exact[case][-1] != p.exact[case][0] for case in changed):
+        yield f"Of those, {by_design:,} would change even with exact arithmetic."
+    if lossless := set(p.opacities) - {opacity for _, opacity in changed}:
+        yield f"Opacities where every shade comes back: {ranges(sorted(lossless))}."
+
+
+def surviving_shades(p):
+    yield f"Surviving shades, out of {len(p.shades)}"
+    yield "opacity " * p.uses_opacity + "".join(f"after step {i + 1} " for i in range(len(p.steps))) + "if exact"
+    listed = {p.opacities[0], p.opacities[-1], *(2**power for power in range(16))}
+    for opacity in sorted(listed.intersection(p.opacities)):
+        cases = p.cases_at(opacity)
+        counts = p.survivors(cases)[1:] + [len({p.exact[case][-1] for case in cases})]
+        yield " ".join(map(str, [opacity] * p.uses_opacity + counts))
+    lost = [sum(column) for column in zip(*(p.losses(p.cases_at(opacity)) for opacity in p.opacities))]
+    if any(lost):
+        yield f"Most to blame for merged shades: {step_name(p, lost.index(max(lost)))}."
+    else:
+        yield "No shades merge."
+
+
+def advice(p, extra):
+    count = len(p.steps)
+    trials = [("nothing", p)]
+    for i, step in enumerate(p.steps):
+        wider = p.widened([i], extra)
+        trials.append((f"{i + 1}. {label(step)} {step.bits} to {wider.steps[i].bits}", wider))
+    if count > 2:
+        trials.append((f"steps 1 to {count - 1} together", p.widened(range(count - 1), extra)))
+    worsts = [trial.worst_error() * p.output_white / trial.output_white for _, trial in trials]
+    means = [trial.mean_error() * p.output_white / trial.output_white for _, trial in trials]
+    yield f"With {counted(extra, 'extra bit')}"
+    yield "widened bits worst error mean error"
+    for (name, _), worst, mean in zip(trials, worsts, means):
+        yield {f"{name} {three_places(worst)} {text}" for text in approximately(mean)}
+    for measure, errors in [("worst", worsts), ("mean", means)]:
+        if best := errors.index(min(errors[:count + 1])):
+            yield f"Best for the {measure} error: {step_name(p, best - 1)}{', the output' * (best == count)}."
+        else:
+            yield f"Widening just one step doesn't lower the {measure} error."
+
+
+def report(p, extra):
+    yield f"Tested {len(p.cases):,} inputs: {tested_inputs(p)}."
+    yield f"Errors are in levels of the {p.steps[-1].bits}-bit output, where white is {p.output_white}."
+    for section in worst_error(p), maps(p), round_trip(p), surviving_shades(p), advice(p, extra):
+        yield from section

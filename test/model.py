@@ -116,6 +116,9 @@ class Pipeline:
     def worst_error(self):
         return max(map(self.error, self.cases))
 
+    def mean_error(self):
+        return sum(map(self.error, self.cases)) / len(self.cases)
+
     def widened(self, indexes, extra):
         steps = [step._replace(bits=min(step.bits + extra, 32)) if i in indexes else step
                  for i, step in enumerate(self.steps)]
