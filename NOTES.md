@@ -27,6 +27,8 @@
 - A pipeline is a round trip if it ends at the depth that it began with, whatever its steps mean.
 - Extra bits are tried on each step alone, with the others kept at their depths, and then on all but
   the last together. No step goes past 32 bits. Errors stay in levels of the original output.
+- Mean errors that are within about 2^-59 of white of each other count as a tie, since means are
+  rounded. A map's mean drift is rounded to three places before it's compared with 0.1.
 - The table of surviving shades lists the lowest and highest tested opacities, and the powers of two
   between them. `shades` gives the count for any other.
 - A number is printed with no trailing zeros only if it's exact: "128" is 128, and "128.000" is close.

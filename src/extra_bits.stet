@@ -23,6 +23,7 @@ fn best_improvement(values: [Fraction], baseline: Fraction) -> Size? {
     best < values.size
       and not baseline.number().is_at_most(values[best].number())
       and every value in values { values[best].number().is_at_most(value.number()) }
+      and every earlier in values[..best] { not earlier.number().is_at_most(values[best].number()) }
   }
 
   claim if result is none {
@@ -36,6 +37,17 @@ fn best_improvement(values: [Fraction], baseline: Fraction) -> Size? {
   }
 
   if values[best].is_less(baseline) { best } else { none }
+}
+
+// Returns the trials' mean errors. One that ties with the baseline's or an earlier trial's is made
+// equal to it, so that it can't pass for an improvement.
+fn comparable_means(trials: [Errors], baseline: Errors) -> List<Fraction> {
+  var means: List<Fraction> = [baseline.mean]
+  for trial in trials {
+    means.push(means.first_where(earlier => sweep.means_tie(earlier, trial.mean)) else trial.mean)
+  }
+
+  means.split_off(1)
 }
 
 // `baseline` has the errors of the pipeline as it's written.
@@ -60,7 +72,7 @@ pub fn advise(pipeline: Pipeline, baseline: Errors, extra: Extra) -> Text {
 
   body = unicode.format_table(rows, [:left, :right, :right, :right])
     + verdict(pipeline, "worst", trials.map(trial => trial.worst), baseline.worst)
-    + verdict(pipeline, "mean", trials.map(trial => trial.mean), baseline.mean)
+    + verdict(pipeline, "mean", comparable_means(trials, baseline), baseline.mean)
   "With {extra.with_noun("extra bit", "extra bits")}\n{wording.indented(body)}"
 }
 

@@ -37,3 +37,20 @@ test "bits that don't help aren't recommended" {
   expect best_improvement([Fraction(2), Fraction(3)], Fraction(4, 2)) is none
   expect best_improvement([Fraction(2), Fraction(1), Fraction(2, 2)], Fraction(3)) == 1
 }
+
+test "rounding the means doesn't decide a tie between them" {
+  no_gain = "input 2 bits\ninverse table 0 1 4 9 of 9, round even\ntable 1 7 2 5 of 8"
+  expect advice_on(no_gain, 4).ends_with("Widening just one step doesn't lower the mean error.\n")
+  equal_gains = """
+    input 1 bit
+    table 1 7 2 5 of 8, 6 bits, round down
+    convert to 5 bits
+    divide by 70%, 3 bits, round down
+    """
+  expect advice_on(equal_gains, 1).ends_with("mean error: step 1 (table of 4 entries).\n")
+}
+
+test "a gain from the 32nd bit isn't taken for a tie" {
+  expect advice_on("input 1 bit\nmultiply by 1/3, 31 bits", 1)
+    .ends_with("mean error: step 1 (multiply by 1/3), the output.\n")
+}

@@ -4,8 +4,14 @@ import ./pipeline { Code, Input, Pipeline, Span }
 import ./rational
 
 // An exact sum would have an enormous denominator, so for the means, each error is rounded to this
-// many parts of white. That's under a millionth of a level, even at 32 bits.
-const mean_scale = 1 << 52
+// many parts of white. With the division, a mean is off by under two parts, which is far less than
+// a millionth of a level, even at 32 bits.
+const mean_scale = 1 << 60
+
+// Whether two mean errors are so close that only their rounding may have set them apart.
+pub fn means_tie(one: Fraction, other: Fraction) -> Bool {
+  one.sub(other).abs().is_less(Fraction(2, mean_scale))
+}
 
 pub data Errors { worst_input: Input, worst: Fraction, mean: Fraction, mean_drift: Fraction }
 
