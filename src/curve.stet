@@ -81,7 +81,6 @@ pub proof fn table_has_its_entries(curve: Curve, index: Int) {
   spec x = ratio(index, curve.entries.size - 1)
   claim x.is_proportion() and curve.at(x) == ratio(curve.entries[index], curve.scale)
 
-  rational.ratio_is_proportion(index, curve.gaps())
   line = min(index, curve.gaps() - 1)
   table_is_straight(curve, line, x)
   entry = curve.entries[index]

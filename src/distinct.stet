@@ -73,6 +73,7 @@ fn sorted(take values: List<Fraction>) -> List<Fraction> {
   values
 }
 
+// In a rising list, a number that has come up before is equal to the one just before it.
 proof fn repeat_is_adjacent(numbers: [Rational], index: Int) {
   require 0 <= index < numbers.size, is_rising(numbers[..index])
   require index == 0 or numbers[index - 1].is_at_most(numbers[index])
@@ -82,12 +83,7 @@ proof fn repeat_is_adjacent(numbers: [Rational], index: Int) {
   claim different(numbers[..index + 1]).size
     == different(numbers[..index]).size + Int(not is_repeat)
 
-  prove every i in 0..index { numbers[i].is_at_most(numbers[index]) } by {
-    if i < index - 1 {
-      rational.order_is_transitive(numbers[i], numbers[index - 1], numbers[index])
-    }
-  }
+  prove every i in 0..index { numbers[i].is_at_most(numbers[index]) }
 
   if index > 0 { rational.order_is_total(numbers[index - 1], numbers[index]) }
-  prove numbers[..index].has(numbers[index]) == is_repeat
 }

@@ -157,8 +157,6 @@ pub spec fn Rounding.rounded(self, value: Rational, scale: Int) -> Int {
 pub proof fn rule_has_one_answer(rule: Rounding, one: Int, other: Int, top: Int, bottom: Int) {
   require bottom > 0, rule.gives(one, top, bottom), rule.gives(other, top, bottom)
   claim one == other
-
-  prove other - 1 <= one <= other + 1
 }
 
 proof fn rule_ignores_form(rule: Rounding, whole: Int, top: Int, bottom: Int, scale: Int) {
@@ -166,11 +164,6 @@ proof fn rule_ignores_form(rule: Rounding, whole: Int, top: Int, bottom: Int, sc
 
   spec lowest = ratio(top, bottom)
   claim rule.gives(whole, lowest.top * scale, lowest.bottom)
-
-  excess = whole * bottom - top * scale
-  lowest_excess = whole * lowest.bottom - lowest.top * scale
-  prove excess * lowest.bottom == lowest_excess * bottom
-  cases rule
 }
 
 // Multiplies by `scale`, and rounds to a whole number, which has to fit in an Int.

@@ -25,6 +25,7 @@ proof fn larger_bound_holds(pipeline: Pipeline, bound: Fraction, larger: Fractio
   claim every input: Input {
     if is_within(pipeline, input, bound) { is_within(pipeline, input, larger) }
   } by {
+    // The error is at most the old bound, which is at most the new one.
     rational.order_is_transitive(pipeline.true_error(input), bound.number(), larger.number())
   }
 }

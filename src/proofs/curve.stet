@@ -77,9 +77,6 @@ proof fn solution_is_on_line(curve: Curve, index: Int, y: Rational) {
   rise = curve.entries[index + 1] - low
   climb = y.top * curve.scale - low * y.bottom
   along = x.top * curve.gaps() - index * x.bottom
-  unfold curve.solve_line(index, y)
-  prove along * (rise * y.bottom) == climb * x.bottom
-  prove 0 <= climb <= rise * y.bottom
   same_share(along, x.bottom, climb, rise * y.bottom)
   rational.is_its_own_ratio(y)
   rational.ratios_compare(
@@ -107,7 +104,6 @@ proof fn solutions_agree(curve: InvertibleCurve, index: Int, other: Int, y: Rati
   before = (curve.entries[other] - curve.entries[index]) * y.bottom
   after = (curve.entries[other + 1] - curve.entries[other]) * y.bottom
   prove curve.solve_line(index, y) == ratio(other * before, before * curve.gaps())
-  prove curve.solve_line(other, y) == ratio(other * after, after * curve.gaps())
   rational.ratios_compare(
     other * before,
     before * curve.gaps(),
@@ -140,5 +136,4 @@ proof fn any_line_gives_inverse(curve: InvertibleCurve, index: Int, y: Rational)
 
   first = first_line_reaching(curve, y, 0)
   if first < index { solutions_agree(curve, first, index, y) }
-  if index < first { solutions_agree(curve, index, first, y) }
 }

@@ -26,9 +26,6 @@ proof fn lowest_terms_are_unique(a: Int, b: Int, c: Int, d: Int) {
   if a.floor_mod(b) > 0 {
     lowest_terms_are_unique(b, a.floor_mod(b), d, c.floor_mod(d))
   }
-
-  unfold lowest_terms(a, b)
-  unfold lowest_terms(c, d)
 }
 
 pub proof fn ratios_compare(a: Int, b: Int, c: Int, d: Int) {
@@ -105,6 +102,8 @@ pub proof fn blend_is_proportion(x: Rational, y: Rational, share: Rational) {
   prove x.times(share) == ratio(a, b)
   ratios_multiply(y.top, y.bottom, rest, share.bottom)
   ratios_add(a, b, c, d)
+
+  // Each term is at most its weight, and the two weights add up to 1.
   mul_monotonic(x.top, x.bottom, share.top * d)
   mul_monotonic(y.top, y.bottom, rest * b)
   ratio_is_proportion(a * d + c * b, b * d)
@@ -121,16 +120,11 @@ pub proof fn proportions_are_close(x: Rational, y: Rational) {
   claim x.minus(y).abs().is_proportion()
 
   (top, bottom) = (x.top * y.bottom - y.top * x.bottom, x.bottom * y.bottom)
-  prove -bottom <= top <= bottom
   ratio_drops_its_sign(top, bottom)
   ratio_is_proportion(max(top, -top), bottom)
 }
 
-pub proof fn minus_itself(x: Rational) {
-  claim x.minus(x) == whole(0)
-
-  ratios_compare(0, x.bottom * x.bottom, 0, 1)
-}
+pub proof fn minus_itself(x: Rational) { claim x.minus(x) == whole(0) }
 
 pub proof fn differences_join(x: Rational, y: Rational, z: Rational) {
   claim y.minus(x).plus(z.minus(y)) == z.minus(x)
@@ -145,7 +139,5 @@ pub proof fn order_is_total(x: Rational, y: Rational) {
   claim x.is_at_most(y) or y.is_at_most(x)
   claim (x.is_at_most(y) and y.is_at_most(x)) == (x == y)
 
-  is_its_own_ratio(x)
-  is_its_own_ratio(y)
   ratios_compare(x.top, x.bottom, y.top, y.bottom)
 }
