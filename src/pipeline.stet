@@ -100,8 +100,8 @@ pub fn Step.run(self, pixel: Pixel, opacity: Fraction) -> Pixel {
   claim result.bits == @bits
   claim @rounding.gives(result.code, exact.top * white(@bits), exact.bottom)
 
-  // So the code is never past white. What's excepted is big's multiplication and division by
-  // halves.
+  // A result past white would panic, so this rules one out. The exception, here and in the callers,
+  // is for the big library, which multiplies and divides huge numbers recursively.
   claim never panics except ["deep recursion"]
 
   code = @operation.apply(pixel.value(), opacity).round(white(@bits), @rounding)
