@@ -16,6 +16,11 @@ test "one changed value is enough to be lossy, even if it's the last" {
   expect count_losses(syntax.parse("multiply by 0.998039")).changed == 1
 }
 
+test "steps after a comment count, if the lines end with carriage returns" {
+  expect verdict_on("multiply by 1  # keep\rconvert to 2 bits\rconvert to 8 bits\r")
+    == :lossy(Input { shade: 1, opacity: 255 })
+}
+
 test "having no error doesn't make a round trip lossless" {
   steps = "multiply by opacity, 16 bits\ndivide by opacity, 8 bits"
   expect verdict_on(steps) == :lossy(Input { shade: 1, opacity: 0 })
