@@ -88,3 +88,31 @@ test "damaged text is refused, or else it runs" (position: u16, new_byte: u8?) {
   input = pipeline.Input { shade: parsed.shades().last, opacity: parsed.opacities.first }
   expect not Fraction(1).is_less(parsed.error(input))
 }
+
+// Everything that Unicode says must end a line.
+table LineEnd         | text: Str {
+  line_feed           | "\n"
+  carriage_return     | "\r"
+  both                | "\r\n"
+  vertical_tab        | "\u{b}"
+  form_feed           | "\u{c}"
+  next_line           | "\u{85}"
+  line_separator      | "\u{2028}"
+  paragraph_separator | "\u{2029}"
+}
+
+data LineLayout { has_comment: Bool, end: LineEnd }
+
+test "every line is read and counted, however it ends" (layouts: List<LineLayout>) {
+  var text = "", labels = List<Text>()
+  for index, layout in layouts {
+    label = "multiply by 1/{index + 1}"
+    comment = if layout.has_comment { " # dimmer, #{index}" } else { "" }
+    text.add("{label}{comment}{layout.end.text}")
+    labels.push(label)
+  }
+
+  labels.push("divide by 1")
+  expect parse("{text}divide by 1").steps.map(step => step.label) == labels
+  expect complaint("{text}sharpen").starts_with("{layouts.size + 1}: a step begins with")
+}
