@@ -33,6 +33,7 @@
   between them. `shades` gives the count for any other.
 - A number is printed with no trailing zeros only if it's exact: "128" is 128, and "128.000" is close.
   Means and the table of extra bits always have three places.
+- A line, and so a comment, ends at LF, CR, CR LF or any of Unicode's other line breaks.
 - `input` and `opacity` lines come before the steps. An `opacity` line or `--opacity` is refused if
   no step uses the opacity, and `--opacity` is required if more than one is tested.
 - A report on more than 1,048,576 inputs first warns, on standard error, that it will be slow.

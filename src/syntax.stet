@@ -18,7 +18,7 @@ type Draft { input_bits: InputBits? = none, opacities: Opacities? = none, steps:
 
 pub fn parse(text: Str) -> Pipeline {
   var draft = Draft {}
-  for index, line in text.trim_prefix("\u{feff}").lines() {
+  for index, line in with_line_feeds(text).lines() {
     (content, _) = line.cut('#')
     if content.is_blank() { continue }
     draft.add_line(content) catch mistake {
@@ -27,6 +27,16 @@ pub fn parse(text: Str) -> Pipeline {
   }
 
   draft.finish() catch mistake { fail SyntaxError { line: none, message: mistake.message } }
+}
+
+// `lines` only knows LF and CR LF. A comment that ran past any other line end would hide steps.
+fn with_line_feeds(text: Str) -> Text {
+  var uniform = text.replace("\r\n", "\n")
+  for end in ["\r", "\u{b}", "\u{c}", "\u{85}", "\u{2028}", "\u{2029}"] {
+    uniform = uniform.replace(end, "\n")
+  }
+
+  uniform
 }
 
 fn Draft.add_line(edit self, line: Str) {
