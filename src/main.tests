@@ -75,6 +75,15 @@ test "shades that merge needn't be neighbors" with scenarios {
   })
 }
 
+test "one scattered band doesn't stretch all the other rows" with scenarios {
+  with_tool(() => {
+    entries = List.filled_by(256, shade => "{shade * (shade % 2)}").join(" ")
+    listing = run_command("shades -", input: "table {entries} of 255").stdout
+    expect listing.starts_with("Surviving shades: 129 of 256\n")
+    expect listing.lines().all(line => line.size <= 100)
+  })
+}
+
 test "a file that isn't a pipeline is refused" with scenarios {
   with_tool(() => {
     expect run_command("trace x 0") == refused(`"x": no such file or folder`)
