@@ -31,6 +31,7 @@
   rounded. A map's mean drift is rounded to three places before it's compared with 0.1.
 - The table of surviving shades lists the lowest and highest tested opacities, and the powers of two
   between them. `shades` gives the count for any other.
+- `shades` lists at most four runs of shades on a row. A band with more continues on the rows below.
 - A number is printed with no trailing zeros only if it's exact: "128" is 128, and "128.000" is close.
   Means and the table of extra bits always have three places.
 - A line, and so a comment, ends at LF, CR, CR LF or any of Unicode's other line breaks.

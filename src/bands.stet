@@ -6,6 +6,9 @@ import ./pipeline { Code, Input, Pipeline }
 import ./survivors
 import ./wording { in_levels }
 
+// Every row is padded to the widest, so a band with more runs of shades continues on further rows.
+const runs_per_row = 4
+
 // Returns the inputs that come out as each code.
 fn bands_of(pipeline: Pipeline, inputs: [Input]) -> Map<Code, List<Input>> {
   require pipeline.tests_all(inputs)
@@ -28,18 +31,29 @@ fn bands_of(pipeline: Pipeline, inputs: [Input]) -> Map<Code, List<Input>> {
 pub fn list_bands(pipeline: Pipeline, opacity: Code) -> Text {
   bands = bands_of(pipeline, pipeline.inputs_at(opacity))
   var rows: List<List<Text>> = [["shades", "output", "reference", "drift", "merged by"]]
-  for output, inputs in bands { rows.push(band_row(pipeline, output, inputs)) }
+  for output, inputs in bands { rows.append(band_rows(pipeline, output, inputs)) }
   listing = unicode.format_table(rows, [:right, :right, :right, :right, :left])
   place = wording.at_opacity(pipeline, opacity)
   "Surviving shades{place}: {bands.size} of {pipeline.shades().size()}\n{wording.indented(listing)}"
 }
 
-fn band_row(pipeline: Pipeline, output: Code, inputs: [Input]) -> List<Text> {
+fn band_rows(pipeline: Pipeline, output: Code, inputs: [Input]) -> List<List<Text>> {
+  runs = wording.runs(inputs.map(input => input.shade))
+  cells = runs.chunks(runs_per_row).map(chunk => chunk.join(", "))
+  var rows = List<List<Text>>()
+  for index, cell in cells {
+    rows.push([if index < cells.size - 1 { "{cell}," } else { cell }])
+  }
+
+  rows[0].append(band_details(pipeline, output, inputs))
+  rows
+}
+
+fn band_details(pipeline: Pipeline, output: Code, inputs: [Input]) -> List<Text> {
   bits = pipeline.output_bits()
   references = inputs.map(input => in_levels(pipeline.reference(input), bits))
   drifts = inputs.map(input => in_levels(pipeline.drift(input), bits))
   var row: List<Text> = [
-    wording.ranges(inputs.map(input => input.shade)),
     "{output}",
     extent(references, reference => reference.decimal()),
     extent(drifts, drift => wording.signed(drift)),

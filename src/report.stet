@@ -75,9 +75,8 @@ fn losses(pipeline: Pipeline, example: Input) -> Text {
   }
 
   if counts.lossless_opacities.size > 0 {
-    text.add(
-      "Opacities where every shade comes back: {wording.ranges(counts.lossless_opacities)}.\n"
-    )
+    opacities = wording.runs(counts.lossless_opacities).join(", ")
+    text.add("Opacities where every shade comes back: {opacities}.\n")
   }
 
   text

@@ -30,8 +30,8 @@ pub fn span_name(span: Span) -> Text {
   if span.size() == 1 { "{span.first}" } else { "{span.first}-{span.last}" }
 }
 
-// Writes rising codes as in "1-3, 7".
-pub fn ranges(codes: [Code]) -> Text {
+// Names each run of neighbors among these rising codes, as in "1-3" and "7".
+pub fn runs(codes: [Code]) -> List<Text> {
   var spans = List<Span>()
   for code in codes {
     if spans.last() is some(span) and span.last + 1 == code {
@@ -41,9 +41,9 @@ pub fn ranges(codes: [Code]) -> Text {
     }
   }
 
-  spans.map(span => span_name(span)).join(", ")
+  spans.map(span => span_name(span))
 }
 
-expect ranges([1, 2, 3, 7, 9, 10]) == "1-3, 7, 9-10"
+expect runs([1, 2, 3, 7, 9, 10]) == ["1-3", "7", "9-10"]
 
 pub fn indented(text: Str) -> Text { text.lines().map(line => "  {line}\n").join("") }

@@ -53,5 +53,6 @@ check(Pipeline(8, 8, (3, 21), FAINT))
 check(Pipeline(8, 1, None, [("convert", 10, "up"), ("convert", 8, "down")]))
 check(Pipeline(8, 1, None, [("table srgb", 8, "nearest"), ("inverse table srgb", 8, "nearest")]))
 check(Pipeline(10, 1, None, [("table gamma 2.2", 12, "even")]))
+check(Pipeline(8, 1, None, [("table 1 7 2 5 of 8", 6, "nearest")] * 3))
 for _ in range(300):
     check(random_pipeline())

@@ -91,7 +91,10 @@ def shades(p, opacity):
         references = extent([p.exact[case][-1] * p.output_white for case in band], decimal)
         drifts = extent([p.drift[case] for case in band], signed)
         steps = ", ".join(f"step {i + 1}" for i, lost in enumerate(p.losses(band)) if lost)
-        yield f"{ranges([shade for shade, _ in band])} {output} {references} {drifts} {steps}"
+        runs = ranges([shade for shade, _ in band]).split()
+        yield f"{' '.join(runs[:4])} {output} {references} {drifts} {steps}"
+        for start in range(4, len(runs), 4):
+            yield " ".join(runs[start:start + 4])
 
 
 def approximately(mean):

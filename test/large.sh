@@ -18,6 +18,16 @@ grep -q '^Round trip: lossless' out
 grep -q '^Surviving shades at opacity 1/65535: 65536 of 65536$' out
 [ "$(wc -l < out)" -eq 65538 ]
 
+# This table turns every even shade black, so one band has 32,768 separate runs.
+awk 'BEGIN {
+  printf "input 16 bits\ntable"
+  for (shade = 0; shade < 65536; shade++) printf " %d", shade * (shade % 2)
+  print " of 65535"
+}' > comb
+"$PROGRAM" shades comb > out
+grep -q '^Surviving shades: 32769 of 65536$' out
+[ "$(wc -c < out)" -lt 3000000 ]
+
 # After these 40 steps, the reference's numbers have hundreds of digits, and it's still exact.
 for _ in $(seq 20); do echo 'table srgb, 24 bits'; echo 'inverse table srgb, 8 bits'; done > long
 "$PROGRAM" report long > out 2> err
