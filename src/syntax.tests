@@ -116,3 +116,9 @@ test "every line is read and counted, however it ends" (layouts: List<LineLayout
   expect parse("{text}divide by 1").steps.map(step => step.label) == labels
   expect complaint("{text}sharpen").starts_with("{layouts.size + 1}: a step begins with")
 }
+
+test "a steep gamma keeps its darkest shades apart" {
+  expect complaint("inverse table gamma 6") == "accepted"
+  darkest = pipeline.Input { shade: 1, opacity: 255 }
+  expect parse("table gamma 6, round up").output(darkest).code == 1
+}
