@@ -17,6 +17,9 @@ const built_in_scale = (255 * 255 * 255) << 16
 
 // This is the only use of floats. Once the entries are chosen, all that follows is exact.
 fn tabulate(brightness: fn(F64) -> F64) -> Curve {
+  // These curves keep rising from black to white, so their tables mustn't merge any shades.
+  claim result.is_invertible()
+
   entries = List.filled_by(built_in_size, index => {
     entry = brightness(F64(index) / F64(built_in_size - 1)) * F64(built_in_scale)
     entry.round().to_int(0, built_in_scale) else panic("a built-in curve goes past white")
