@@ -20,22 +20,36 @@ fn tabulate(brightness: fn(F64) -> F64) -> Curve {
   // These curves keep rising from black to white, so their tables mustn't merge any shades.
   claim result.is_invertible()
 
-  entries = List.filled_by(built_in_size, index => {
-    entry = brightness(F64(index) / F64(built_in_size - 1)) * F64(built_in_scale)
-    entry.round().to_int(0, built_in_scale) else panic("a built-in curve goes past white")
-  })
+  last = built_in_size - 1
+  var entries: List<Int> = [0]
+  for index in 1..last {
+    invariant entries.size == index and entries[0] == 0
+    invariant every entry in entries { 0 <= entry < built_in_scale - (last - index) }
+    invariant every later in 1..index { entries[later - 1] < entries[later] }
 
+    ideal = brightness(F64(index) / F64(last)) * F64(built_in_scale)
+    nearest = ideal.round().to_int(0, built_in_scale) else panic("a built-in curve goes past white")
+
+    // Where a curve is almost flat, neighbors round to the same number. So each entry is kept above
+    // the one before it, and leaves room for those after it.
+    entries.push(nearest.clamp(entries[index - 1] + 1, built_in_scale - (last - index)))
+  }
+
+  entries.push(built_in_scale)
   Curve { entries, scale: built_in_scale }
 }
 
 pub fn Curve.gamma(exponent: F64) -> Curve {
   require exponent > 0.0
+  claim result.is_invertible()
 
   tabulate(x => x.pow(exponent))
 }
 
 // From sRGB to linear light, as IEC 61966-2-1 defines it.
 pub fn Curve.srgb() -> Curve {
+  claim result.is_invertible()
+
   tabulate(x => if x <= 0.04045 { x / 12.92 } else { ((x + 0.055) / 1.055).pow(2.4) })
 }
 

@@ -11,6 +11,15 @@ test "small whole gammas are exact for 8-bit shades" {
   expect Curve.gamma(3.0).look_up(shade).equals(shade.mul(shade).mul(shade))
 }
 
+test "an entry only leaves its curve to stay apart from its neighbors" (top: u32, bottom: u32) {
+  gamma = each((F64(top) + 1.0) / (F64(bottom) + 1.0), 1e-300, 1e-12, 0.001, 5.0, 1e300)
+  allowed = if 0.001 <= gamma <= 5.0 { 1e-12 } else { 2.5e-10 }
+  curve = Curve.gamma(gamma)
+  for shade, entry in curve.entries {
+    expect (F64(entry) / F64(curve.scale) - (F64(shade) / 255.0).pow(gamma)).abs() < allowed
+  }
+}
+
 test "sRGB has its published values" {
   millionths = [0, 10, 128, 188, 255].map(
     shade => Curve.srgb().look_up(Fraction(shade, 255)).round(1_000_000, :nearest)
