@@ -31,6 +31,12 @@ test "a symbol covers errors up to and including its limit" {
   expect leans.join("") == "-···+"
 }
 
+test "a cell leans as soon as its drift is past 0.1 of a level" {
+  expect draw(syntax.parse("input 2 bits\nblend onto 0.1/3 at 0")).contains("▁▁▁▁         ····\n")
+  expect draw(syntax.parse("input 2 bits\nblend onto 0.1004/3 at 0"))
+    .contains("▁▁▁▁         ----\n")
+}
+
 test "a row for each opacity" {
   tested = syntax.parse("input 3 bits\nopacity 2 bits\nmultiply by opacity, round down")
   expect draw(tested).starts_with("""

@@ -34,6 +34,12 @@ test "the worst error comes with its input and a trace" {
   )
 }
 
+test "if every input has the same error, that's the mean" {
+  text = full_report(syntax.parse("blend onto 0.0625/255 at 0"), 4)
+  expect text.contains("Worst error: 0.063 levels (exactly 1/16)")
+  expect text.contains("the mean error is 0.063 levels")
+}
+
 test "a round trip gets one of three verdicts" {
   expect has_section(
     "convert to 10 bits\nconvert to 8 bits",
