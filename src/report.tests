@@ -1,3 +1,4 @@
+import ./pipeline { Bits }
 import ./syntax
 
 fn has_section(description: Str, section: Str) -> Bool {
@@ -38,6 +39,18 @@ test "if every input has the same error, that's the mean" {
   text = full_report(syntax.parse("blend onto 0.0625/255 at 0"), 4)
   expect text.contains("Worst error: 0.063 levels (exactly 1/16)")
   expect text.contains("the mean error is 0.063 levels")
+}
+
+test "a mean is shown as if it were exact, at any depth" (bits: Bits, is_dark: Bool) {
+  // Every input is off by this many ten-thousandths of a level.
+  error = each(990..=1010)
+  scale = 10_000 * white(bits)
+  background = if is_dark { error } else { scale - error }
+  text =
+    full_report(syntax.parse("input 1 bit\nblend onto {background}/{scale} at 0, {bits} bits"), 1)
+  expect text.contains("the mean error is 0.{((error + 5) / 10).zero_pad(3)} levels")
+  lean = if error <= 1000 { "··" } else if is_dark { "--" } else { "++" }
+  expect text.contains("▁▁           {lean}\n")
 }
 
 test "a round trip gets one of three verdicts" {

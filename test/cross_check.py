@@ -19,8 +19,7 @@ def run(p, command, *args):
 def compare(p, args, lines):
     printed = run(p, *args)
     for got, wanted in zip_longest(filter(None, printed.splitlines()), lines, fillvalue=""):
-        choices = [wanted] if isinstance(wanted, str) else wanted
-        assert got.split() in [choice.split() for choice in choices], \
+        assert got.split() == wanted.split(), \
             f"expected {wanted!r}, not {got!r}, from {args} on\n{p.text()}\n{printed}"
 
 

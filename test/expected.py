@@ -1,7 +1,4 @@
-"""The lines that each command should print for a model.Pipeline, apart from their spacing.
-
-A line that holds a mean is a set, of the one or two ways in which it may be printed.
-"""
+"""The lines that each command should print for a model.Pipeline, apart from their spacing."""
 import math
 from fractions import Fraction as F
 from itertools import groupby, product
@@ -97,11 +94,6 @@ def shades(p, opacity):
             yield " ".join(runs[start:start + 4])
 
 
-def approximately(mean):
-    """A mean may be off by a millionth of a level, so one that's halfway can print in two ways."""
-    return {three_places(max(mean + slack, 0)) for slack in (F(-1, 10**6), F(1, 10**6))}
-
-
 def tested_inputs(p):
     opacities = f" at opacities {p.opacities[0]} to {p.opacities[-1]} (of {p.full})"
     return f"shades 0 to {p.shades[-1]}" + opacities * p.uses_opacity
@@ -116,7 +108,7 @@ def worst_error(p):
         yield "Every output is exact."
         return
     yield from walk_through(p, case)
-    yield {f"Over all inputs, the mean error is {mean} levels." for mean in approximately(p.mean_error())}
+    yield f"Over all inputs, the mean error is {three_places(p.mean_error())} levels."
 
 
 def parts(codes, count):
@@ -130,7 +122,7 @@ def size_symbol(drifts):
 
 
 def lean_symbol(drifts):
-    mean = round(sum(drifts) / len(drifts), 3)
+    mean = sum(drifts) / len(drifts)
     return "·" if abs(mean) <= F(1, 10) else "+" if mean > 0 else "-"
 
 
@@ -196,7 +188,7 @@ def advice(p, extra):
     yield f"With {counted(extra, 'extra bit')}"
     yield "widened bits worst error mean error"
     for (name, _), worst, mean in zip(trials, worsts, means):
-        yield {f"{name} {three_places(worst)} {text}" for text in approximately(mean)}
+        yield f"{name} {three_places(worst)} {three_places(mean)}"
     for measure, errors in [("worst", worsts), ("mean", means)]:
         if best := errors.index(min(errors[:count + 1])):
             yield f"Best for the {measure} error: {step_name(p, best - 1)}{', the output' * (best == count)}."
