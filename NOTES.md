@@ -28,12 +28,12 @@
 - Extra bits are tried on each step alone, with the others kept at their depths, and then on all but
   the last together. No step goes past 32 bits. Errors stay in levels of the original output.
 - Mean errors that are within about 2^-59 of white of each other count as a tie, since means are
-  rounded. A map's mean drift is rounded to three places before it's compared with 0.1.
+  rounded. A map's mean drift that's so close to 0.1 of a level counts as within it.
 - The table of surviving shades lists the lowest and highest tested opacities, and the powers of two
   between them. `shades` gives the count for any other.
 - `shades` lists at most four runs of shades on a row. A band with more continues on the rows below.
 - A number is printed with no trailing zeros only if it's exact: "128" is 128, and "128.000" is close.
-  Means and the table of extra bits always have three places.
+  Means and the table of extra bits always have three places. A half rounds away from 0.
 - A line, and so a comment, ends at LF, CR, CR LF or any of Unicode's other line breaks.
 - `input` and `opacity` lines come before the steps. An `opacity` line or `--opacity` is refused if
   no step uses the opacity, and `--opacity` is required if more than one is tested.

@@ -2,7 +2,7 @@
 import parallel
 import unicode
 import ./fraction { Fraction }
-import ./pipeline { Pipeline, Span }
+import ./pipeline { Bits, Pipeline, Span, white }
 import ./sweep
 import ./wording { in_levels }
 
@@ -49,10 +49,11 @@ fn size_symbol(levels: Fraction) -> Text {
   "█"
 }
 
-fn lean_symbol(levels: Fraction) -> Text {
-  // The mean is approximate, so it's rounded before it's compared.
-  thousandths = levels.round(1000, :even)
-  if thousandths > 100 { "+" } else if thousandths < -100 { "-" } else { "·" }
+fn lean_symbol(mean_drift: Fraction, bits: Bits) -> Text {
+  limit = Fraction(1, 10 * white(bits))
+  size = mean_drift.abs()
+  if size.is_less(limit) or sweep.means_tie(size, limit) { return "·" }
+  if mean_drift.sign() > 0 { "+" } else { "-" }
 }
 
 const legend = """
@@ -67,7 +68,7 @@ fn draw_row(pipeline: Pipeline, row: Row) -> List<Text> {
   [
     wording.span_name(row.label),
     cells.map(cell => size_symbol(in_levels(cell.worst, bits))).join(""),
-    cells.map(cell => lean_symbol(in_levels(cell.mean_drift, bits))).join(""),
+    cells.map(cell => lean_symbol(cell.mean_drift, bits)).join(""),
   ]
 }
 

@@ -27,7 +27,7 @@ test "a symbol covers errors up to and including its limit" {
   sizes =
     [0, 1, 50, 51, 100, 101, 3200, 3201].map(hundredths => size_symbol(Fraction(hundredths, 100)))
   expect sizes.join("") == "·▁▁▂▂▃▇█"
-  leans = [-11, -10, 0, 10, 11].map(hundredths => lean_symbol(Fraction(hundredths, 100)))
+  leans = [-11, -10, 0, 10, 11].map(hundredths => lean_symbol(Fraction(hundredths, 100), 1))
   expect leans.join("") == "-···+"
 }
 

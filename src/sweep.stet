@@ -5,10 +5,11 @@ import ./rational
 
 // An exact sum would have an enormous denominator, so for the means, each error is rounded to this
 // many parts of white. With the division, a mean is off by under two parts, which is far less than
-// a millionth of a level, even at 32 bits.
+// a millionth of a level, even at 32 bits. A mean error is only ever rounded up, so that one that's
+// halfway between two thousandths is printed like any other such number.
 const mean_scale = 1 << 60
 
-// Whether two mean errors are so close that only their rounding may have set them apart.
+// Whether two means are so close that only their rounding may have set them apart.
 pub fn means_tie(one: Fraction, other: Fraction) -> Bool {
   one.sub(other).abs().is_less(Fraction(2, mean_scale))
 }
@@ -68,7 +69,7 @@ pub fn measure_block(pipeline: Pipeline, shades: Span, opacities: Span) -> Error
 
       input = Input { shade, opacity }
       drift = pipeline.drift(input)
-      scaled_drift = drift.round(mean_scale, :even)
+      scaled_drift = drift.round(mean_scale, if drift.sign() < 0 { :down } else { :up })
       total_drift += scaled_drift
       total_error += scaled_drift.abs()
       error = drift.abs()
@@ -84,7 +85,7 @@ pub fn measure_block(pipeline: Pipeline, shades: Span, opacities: Span) -> Error
   Errors {
     worst_input,
     worst,
-    mean: Fraction(Int(total_error / count), mean_scale),
+    mean: Fraction(Int((total_error + count - 1) / count), mean_scale),
     mean_drift: Fraction(Int(total_drift / count), mean_scale),
   }
 }
