@@ -60,6 +60,21 @@ pub spec fn Operation.formula(self, v: Rational, opacity: Rational) -> Rational 
   }
 }
 
+// Whether the result is the same at every opacity.
+pub spec fn Operation.ignores_opacity(self) -> Bool {
+  every v: Rational {
+    every opacity: Rational {
+      if v.is_proportion() and opacity.is_proportion() {
+        @formula(v, opacity) == @formula(v, whole(1))
+      }
+    }
+  }
+}
+
+pub spec fn Pipeline.ignores_opacity(self) -> Bool {
+  every step in @steps { step.operation.ignores_opacity() }
+}
+
 // A step stores its formula's result, rounded once, by its own rule and to its own depth.
 pub spec fn Step.true_result(self, pixel: Pixel, opacity: Rational) -> Pixel {
   opaque

@@ -84,6 +84,8 @@ pub fn Operation.apply(self, value: Fraction, opacity: Fraction) -> Fraction {
 }
 
 pub fn Operation.uses_opacity(self) -> Bool {
+  claim result or @ignores_opacity()
+
   match self {
     :multiply(amount) | :divide(amount) | :blend(_, amount) | :over(_, amount) => amount is :opacity
     :convert | :look_up(_) | :look_up_inverse(_) => false
@@ -144,8 +146,13 @@ pub fn Pipeline.inputs_at(self, opacity: Code) -> List<Input> {
 }
 
 pub fn Pipeline.input_count(self) -> Int { @shades().size() * @opacities.size() }
-pub fn Pipeline.uses_opacity(self) -> Bool { @steps.any(step => step.operation.uses_opacity()) }
 pub fn Pipeline.output_bits(self) -> Bits { @steps[@steps.size - 1].bits }
+
+pub fn Pipeline.uses_opacity(self) -> Bool {
+  claim result or @ignores_opacity()
+
+  @steps.any(step => step.operation.uses_opacity())
+}
 
 pub fn Pipeline.opacity_value(self, opacity: Code) -> Fraction {
   require opacity <= white(@opacity_bits)

@@ -67,6 +67,15 @@ fn Draft.current_bits(self) -> Bits {
 }
 
 fn Draft.finish(self) -> Pipeline {
+  // An opacity is only left out if the user asked for that, or it can't change any result.
+  claim if succeeds and @opacities is some(asked) {
+    result.opacity_bits == asked.bits and result.opacities == asked.span
+  }
+
+  claim if succeeds and @opacities is none {
+    result.ignores_opacity() or result.opacities.size() == 1 << result.opacity_bits
+  }
+
   if @steps.is_empty() { fail Mistake { message: "the pipeline has no steps" } }
   uses_opacity = @steps.any(step => step.operation.uses_opacity())
   if @opacities is not none and not uses_opacity {
