@@ -57,16 +57,52 @@ pub fn shares(pipeline: Pipeline, input: Input) -> List<Fraction> {
   )
 }
 
+spec fn pushes_as_far(drift: Rational, share: Rational, other: Rational) -> Bool {
+  if drift.top > 0 { other.is_at_most(share) } else { share.is_at_most(other) }
+}
+
+// A share that passes the leader also passes all those that the leader had.
+proof fn overtaking(drift: Rational, leader: Rational, share: Rational) {
+  require not pushes_as_far(drift, leader, share)
+  claim every other: Rational {
+    if pushes_as_far(drift, leader, other) { pushes_as_far(drift, share, other) }
+  } by {
+    if drift.top > 0 {
+      rational.order_is_transitive(other, leader, share)
+    } else {
+      rational.order_is_transitive(share, leader, other)
+    }
+  }
+}
+
 // Returns the index of the first step that pushes furthest in the direction of the drift, or none
 // if the output is exact.
 pub fn culprit(pipeline: Pipeline, input: Input) -> Size? {
-  direction = pipeline.drift(input).sign()
-  if direction == 0 { return none }
-  pushes = shares(pipeline, input).map(share => share.mul(Fraction(direction)))
-  var largest = 0
-  for index, push in pushes {
-    if pushes[largest].is_less(push) { largest = index }
+  require pipeline.tests(input)
+  spec drift = pipeline.true_drift(input)
+  claim (result is none) == (drift.top == 0)
+  claim if result is some(blamed) {
+    blamed < pipeline.steps.size and every other in 0..pipeline.steps.size {
+      pushes_as_far(drift, true_share(pipeline, input, blamed), true_share(pipeline, input, other))
+    }
   }
 
-  largest
+  direction = pipeline.drift(input).sign()
+  if direction == 0 { return none }
+  pushes = shares(pipeline, input)
+  var furthest = 0
+  for index, push in pushes {
+    invariant every earlier in pushes[..index] {
+      pushes_as_far(drift, pushes[furthest].number(), earlier.number())
+    }
+
+    leader = pushes[furthest]
+    is_further = if direction > 0 { leader.is_less(push) } else { push.is_less(leader) }
+    if is_further {
+      proof overtaking(drift, leader.number(), push.number())
+      furthest = index
+    }
+  }
+
+  furthest
 }
