@@ -66,12 +66,6 @@ proof fn overtaking(drift: Rational, leader: Rational, share: Rational) {
   require not pushes_as_far(drift, leader, share)
   claim every other: Rational {
     if pushes_as_far(drift, leader, other) { pushes_as_far(drift, share, other) }
-  } by {
-    if drift.top > 0 {
-      rational.order_is_transitive(other, leader, share)
-    } else {
-      rational.order_is_transitive(share, leader, other)
-    }
   }
 }
 

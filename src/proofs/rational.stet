@@ -98,8 +98,8 @@ pub proof fn blend_is_proportion(x: Rational, y: Rational, share: Rational) {
   (a, b) = (x.top * share.top, x.bottom * share.bottom)
   (c, d) = (y.top * rest, y.bottom * share.bottom)
   is_its_own_ratio(y)
-  prove whole(1).minus(share) == ratio(rest, share.bottom)
-  prove x.times(share) == ratio(a, b)
+  prove whole(1).minus(share) == ratio(rest, share.bottom)  // y's weight
+  prove x.times(share) == ratio(a, b)                       // x's part of the blend
   ratios_multiply(y.top, y.bottom, rest, share.bottom)
   ratios_add(a, b, c, d)
 
