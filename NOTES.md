@@ -3,9 +3,17 @@
 ## Open questions
 - **What is the exact value of a brightness curve?** Gamma curves aren't fractions. So a table *is*
   its entries, joined by straight lines, and the reference follows those lines exactly. The distance
-  between a table and the ideal curve isn't counted as rounding error.
+  between a table and the ideal curve isn't counted as rounding error. It can be large: after
+  `table gamma 2.2, 32 bits` and `table gamma 1/2.2, 8 bits`, shade 10 comes back as 4, though the
+  worst error is under half a level. Built-in tables with more than 256 entries would come closer.
 - **Does opacity 0 count in a round trip?** Yes, since the spec says "every value". A pipeline can
-  test a narrower range of opacities, and the verdict then names that range.
+  test a narrower range of opacities, and the verdict then names that range. So multiplying and
+  dividing by opacity is lossy at any depth. The alternative is to start at 1 by default.
+- **Should a step be blamed for shades that merge without any rounding?** It is. Of
+  `divide by opacity, 16 bits` and `convert to 7 bits`, the first is blamed, for clipping at white,
+  though no extra bits would help it. The alternative is to count only what rounding merges.
+- **How long may a "short pipeline" be?** There's no limit on steps or on the file's size, and the
+  warning about a slow report counts only inputs. 24 steps with 8-bit opacities take 10 seconds.
 - **What is "the tested channel"?** One channel, with every shade at every opacity. Channels don't
   affect each other, so a color is traced as three shades.
 
@@ -22,8 +30,7 @@
 - If inputs tie for the worst error, the one with the lowest opacity is named, and then the lowest
   shade. If steps tie for blame or for help from extra bits, the earliest is named.
 - The step that's most to blame for an error is the one that pushes furthest in that error's
-  direction. For merged shades, it's the one that loses the most, added up over all tested opacities,
-  even if exact arithmetic would merge them too.
+  direction. For merged shades, it's the one that loses the most, added up over all tested opacities.
 - A pipeline is a round trip if it ends at the depth that it began with, whatever its steps mean.
 - Extra bits are tried on each step alone, with the others kept at their depths, and then on all but
   the last together. No step goes past 32 bits. Errors stay in levels of the original output.
