@@ -122,3 +122,42 @@ test "a steep gamma keeps its darkest shades apart" {
   darkest = pipeline.Input { shade: 1, opacity: 255 }
   expect parse("table gamma 6, round up").output(darkest).code == 1
 }
+
+type Positive = Int where it > 0
+
+// Gives a gamma and its reciprocal, in each notation and in either order.
+fn each_gamma_pair(a: Positive, b: Positive, zero_count: u8) -> (Text, Text) {
+  zeros = "0".repeat(zero_count)
+  (one, other) = each(
+    ("{a}/{b}", "{b}.0/{a}"),
+    ("{a}.{b}", "1/{a}.{b}"),
+    ("{a}%", "100/{a}"),
+    ("0.{zeros}{a}", "1/0.{zeros}{a}"),
+    ("1.{zeros}{a}", "1/1.{zeros}{a}"),
+    ("1", "{a}/{a}"),
+  )
+  each((one, other), (other, one))
+}
+
+// The shade is wrapped to fit the depth.
+fn reference_of(steps: Str, bits: InputBits, shade: u16) -> Fraction {
+  input = pipeline.Input { shade: Int(shade) % (1 << bits), opacity: 255 }
+  parse("input {bits} bits\n{steps}").reference(input)
+}
+
+test "any gamma's reciprocal undoes it, and is its inverse" (
+  a: Positive,
+  b: Positive,
+  zeros: u8,
+  bits: InputBits,
+  shade: u16,
+) {
+  (gamma, reciprocal) = each_gamma_pair(a, b, zeros)
+  unchanged = reference_of("multiply by 1", bits, shade)
+  for step in ["table gamma", "inverse table gamma"] {
+    expect reference_of("{step} {gamma}\n{step} {reciprocal}", bits, shade).equals(unchanged)
+  }
+
+  expect reference_of("table gamma {reciprocal}", bits, shade)
+    .equals(reference_of("inverse table gamma {gamma}", bits, shade))
+}

@@ -35,6 +35,7 @@ def built_in(brightness):
 
 SRGB = built_in(lambda x: x / D("12.92") if x <= D("0.04045") else ((x + D("0.055")) / D("1.055"))**D("2.4"))
 GAMMA = built_in(lambda x: x**D("2.2"))
+SQUARE = built_in(lambda x: x * x)
 
 OPERATIONS = {
     "multiply by opacity": lambda v, a: v * a,
@@ -52,7 +53,10 @@ OPERATIONS = {
     "inverse table srgb": through(inverse(SRGB)),
     "table gamma 2.2": through(GAMMA),
     "inverse table gamma 2.2": through(inverse(GAMMA)),
-    "table gamma 1/2": through(built_in(D.sqrt)),
+    "table gamma 1/2.2": through(inverse(GAMMA)),
+    "table gamma 1/2": through(inverse(SQUARE)),
+    "inverse table gamma 50%": through(SQUARE),
+    "table gamma 0.45": through(inverse(built_in(lambda x: x**(D(20) / 9)))),
 }
 
 
