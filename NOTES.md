@@ -3,9 +3,7 @@
 ## Open questions
 - **What is the exact value of a brightness curve?** Gamma curves aren't fractions. So a table *is*
   its entries, joined by straight lines, and the reference follows those lines exactly. The distance
-  between a table and the ideal curve isn't counted as rounding error. It can be large: after
-  `table gamma 2.2, 32 bits` and `table gamma 1/2.2, 8 bits`, shade 10 comes back as 4, though the
-  worst error is under half a level. Built-in tables with more than 256 entries would come closer.
+  between a table and the ideal curve isn't counted as rounding error.
 - **Does opacity 0 count in a round trip?** Yes, since the spec says "every value". A pipeline can
   test a narrower range of opacities, and the verdict then names that range. So multiplying and
   dividing by opacity is lossy at any depth. The alternative is to start at 1 by default.
@@ -25,6 +23,8 @@
 5. Each step rounds the way that I asked, and never moves a value by a whole level.
 6. The count of surviving shades is the number of different values that come out.
 7. The steps' shares of the blame add up to the error.
+8. For any accepted gamma, `table gamma G` and `table gamma 1/G` undo each other exactly when nothing
+   is rounded, in either order and from any input depth.
 
 ## Other rules
 - If inputs tie for the worst error, the one with the lowest opacity is named, and then the lowest
@@ -41,6 +41,7 @@
 - `shades` lists at most four runs of shades on a row. A band with more continues on the rows below.
 - A number is printed with no trailing zeros only if it's exact: "128" is 128, and "128.000" is close.
   Means and the table of extra bits always have three places. A half rounds away from 0.
+- A gamma above about 1.8 × 10³⁰⁸ is refused, and so is its reciprocal, with the same message as 0.
 - A line, and so a comment, ends at LF, CR, CR LF or any of Unicode's other line breaks.
 - `input` and `opacity` lines come before the steps. An `opacity` line or `--opacity` is refused if
   no step uses the opacity, and `--opacity` is required if more than one is tested.

@@ -84,6 +84,12 @@ pub fn Fraction.div(self, other: Fraction) -> Fraction {
   }
 }
 
+pub fn Fraction.reciprocal(self) -> Fraction {
+  require @sign() > 0
+
+  Fraction { numerator: @denominator, denominator: @numerator }
+}
+
 pub fn Fraction.abs(self) -> Fraction {
   claim result.number() == @number().abs()
 

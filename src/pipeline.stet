@@ -50,6 +50,18 @@ pub type Operation =
   | look_up(Curve)
   | look_up_inverse(InvertibleCurve)
 
+// A gamma below 1 reads its reciprocal's table backward, so that the two undo each other exactly.
+// Returns none if the gamma or its reciprocal is too large for a float.
+pub fn Operation.gamma_table(gamma: Fraction) -> Operation? {
+  require gamma.sign() > 0
+
+  if gamma.is_less(Fraction(1)) {
+    :look_up_inverse(Curve.gamma(try gamma.reciprocal().to_float()))
+  } else {
+    :look_up(Curve.gamma(try gamma.to_float()))
+  }
+}
+
 fn at_most_white(take value: Fraction) -> Fraction {
   if Fraction(1).is_less(value) { Fraction(1) } else { value }
 }

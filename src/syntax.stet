@@ -164,7 +164,9 @@ fn parse_operation(words: [Str]) -> Operation {
     ["over", ..] => fail expected("over 128/255 at opacity")
     ["convert", "to", _, "bits" | "bit"] => :convert
     ["convert", ..] => fail expected("convert to 5 bits")
+    ["table", "gamma", word] => parse_gamma_table(word, is_inverse: false)
     ["table", ..] => :look_up(parse_curve(words[1..]))
+    ["inverse", "table", "gamma", word] => parse_gamma_table(word, is_inverse: true)
     ["inverse", "table", ..] => {
       curve = parse_curve(words[2..])
       if curve.is_invertible() { return :look_up_inverse(curve) }
@@ -176,16 +178,18 @@ fn parse_operation(words: [Str]) -> Operation {
   }
 }
 
+fn parse_gamma_table(word: Str, is_inverse: Bool) -> Operation {
+  if Fraction.parse(word) is some(written) and written.sign() > 0 {
+    gamma = if is_inverse { written.reciprocal() } else { written }
+    if Operation.gamma_table(gamma) is some(operation) { return operation }
+  }
+
+  fail Mistake { message: "expected a gamma above 0, like 2.2, not \"{word}\"" }
+}
+
 fn parse_curve(words: [Str]) -> Curve {
   match words {
     ["srgb"] => Curve.srgb()
-    ["gamma", word] => {
-      if Fraction.parse(word)?.to_float() is some(gamma) and gamma > 0.0 {
-        return Curve.gamma(gamma)
-      }
-
-      fail Mistake { message: "expected a gamma above 0, like 2.2, not \"{word}\"" }
-    }
     [_, _, .., "of", word] => {
       scale = parse_whole(word, "the table's white", 1, Int.max_value())
       entries = words[..words.size - 2].map(entry => parse_whole(entry, "an entry", 0, scale))

@@ -161,3 +161,42 @@ test "any gamma's reciprocal undoes it, and is its inverse" (
   expect reference_of("table gamma {reciprocal}", bits, shade)
     .equals(reference_of("inverse table gamma {gamma}", bits, shade))
 }
+
+test "a gamma is paired as it's written" {
+  shade: u16 = each(1, 100, 40_000)
+  lighter = reference_of("table gamma 0.45", 16, shade)
+  expect lighter.equals(reference_of("inverse table gamma 20/9", 16, shade))
+  expect not lighter.equals(reference_of("table gamma 1/2.2", 16, shade))
+  expect reference_of("table gamma {each("0.5", "1/2", "50%")}", 16, shade)
+    .equals(reference_of("inverse table gamma 2", 16, shade))
+}
+
+test "an extreme gamma is accepted or refused along with its reciprocal" {
+  step = each("table gamma", "inverse table gamma")
+  huge = "1{"0".repeat(308)}"
+  (first, second) = each((huge, "1/{huge}"), ("1/{huge}", huge))
+  expect reference_of("{step} {first}\n{step} {second}", 8, 10).equals(Fraction(10, 255))
+  for gamma in ["{huge}0", "1/{huge}0", "1/{huge}{huge}", "0", "0%", "0/2", "1/0"] {
+    expect complaint("{step} {gamma}") == "1: expected a gamma above 0, like 2.2, not \"{gamma}\""
+  }
+}
+
+// How far gamma 1/2.2 gets from its ideal curve, in levels of 255, over the shades of this depth
+// once they're divided by `dimming`.
+fn furthest_from_ideal(bits: InputBits, dimming: Int = 1) -> F64 {
+  parsed = parse("input {bits} bits\nmultiply by 1/{dimming}\ntable gamma 1/2.2")
+  var furthest = 0.0
+  for input in parsed.inputs_at(255) {
+    ideal = (F64(input.shade) / F64(white(bits) * dimming)).pow(1.0 / 2.2)
+    actual = parsed.reference(input).to_float() else panic("a reference is at most white")
+    furthest = max(furthest, (actual - ideal).abs() * 255.0)
+  }
+
+  furthest
+}
+
+test "gamma 1/2.2 is as close to its ideal curve as README.md says" {
+  expect furthest_from_ideal(8) < 0.008
+  expect furthest_from_ideal(16) < 0.092
+  expect 0.28 < furthest_from_ideal(8, dimming: 65_535) < 0.29
+}
