@@ -170,6 +170,17 @@ pub spec fn inverse_at(curve: InvertibleCurve, y: Rational) -> Rational {
   curve.solve_line(index, y)
 }
 
+// The inverse takes each of a table's values back to where it came from.
+pub proof fn inverse_undoes_table(curve: InvertibleCurve, x: Rational) {
+  require x.is_proportion()
+  claim inverse_at(curve, curve.at(x)) == x
+
+  index = line_spanning(curve, x)
+  table_is_straight(curve, index, x)
+  line_solves_back(curve, index, x)
+  any_line_gives_inverse(curve, index, curve.at(x))
+}
+
 // Returns the value for which `look_up` gives this one.
 pub fn look_up_inverse(curve: InvertibleCurve, value: Fraction) -> Fraction {
   proved require value.number().is_proportion()

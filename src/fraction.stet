@@ -86,7 +86,9 @@ pub fn Fraction.div(self, other: Fraction) -> Fraction {
 
 pub fn Fraction.reciprocal(self) -> Fraction {
   require @sign() > 0
+  claim result.number() == ratio(@number().bottom, @number().top)
 
+  proof rational.ratios_compare(@bottom(), @top(), @number().bottom, @number().top)
   Fraction { numerator: @denominator, denominator: @numerator }
 }
 

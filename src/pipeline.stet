@@ -62,6 +62,23 @@ pub fn Operation.gamma_table(gamma: Fraction) -> Operation? {
   }
 }
 
+// Gamma 1 is its own reciprocal, so it relies on its entries being exact, and a test checks those.
+pub proof fn reciprocal_undoes_gamma(gamma: Fraction, v: Rational, opacity: Rational) {
+  require gamma.sign() > 0, not gamma.equals(Fraction(1))
+  require v.is_proportion(), opacity.is_proportion()
+  claim if Operation.gamma_table(gamma) is some(there) {
+    Operation.gamma_table(gamma.reciprocal()) is some(back)
+      and back.formula(there.formula(v, opacity), opacity) == v
+  }
+
+  // Just one of the two is below 1, so one reads their table forward, and the other backward.
+  prove gamma.is_less(Fraction(1)) != gamma.reciprocal().is_less(Fraction(1))
+
+  if Operation.gamma_table(gamma) is some(:look_up(rising)) {
+    curve.inverse_undoes_table(rising, v)
+  }
+}
+
 fn at_most_white(take value: Fraction) -> Fraction {
   if Fraction(1).is_less(value) { Fraction(1) } else { value }
 }

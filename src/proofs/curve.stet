@@ -87,6 +87,20 @@ proof fn solution_is_on_line(curve: Curve, index: Int, y: Rational) {
   )
 }
 
+proof fn line_solves_back(curve: InvertibleCurve, index: Int, x: Rational) {
+  require curve.line_spans(index, x)
+
+  spec y = curve.on_line(index, x)
+  claim curve.line_reaches(index, y) and curve.solve_line(index, y) == x
+
+  rise = (curve.entries[index + 1] - curve.entries[index]) * y.bottom
+  climb = y.top * curve.scale - curve.entries[index] * y.bottom
+  along = x.top * curve.gaps() - index * x.bottom
+  same_share(climb, rise, along, x.bottom)
+  rational.is_its_own_ratio(x)
+  rational.ratios_compare(index * rise + climb, rise * curve.gaps(), x.top, x.bottom)
+}
+
 proof fn same_share(a: Int, b: Int, c: Int, d: Int) {
   require b > 0, d > 0, a * d == c * b, 0 <= c <= d
 
