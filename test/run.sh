@@ -27,3 +27,11 @@ expect_text err 'no such file or folder'
 
 expect_exit 0 "$PROGRAM" --help
 expect_text out usage
+
+expect_full_disk() {
+  expect_exit 3 sh -c '"$PROGRAM" "$@" > /dev/full' - "$@"
+  expect_text err 'pixel-lab: the output is incomplete: "standard output": the disk is full'
+}
+
+expect_full_disk --help
+expect_full_disk report --help
