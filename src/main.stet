@@ -106,6 +106,15 @@ fn answer(command: Command) -> Text {
 }
 
 fn main() -> u8 {
+  // The exit code says whether the answer was written.
+  claim (result == 0) == (io.with_stdout returned _)
+  claim (result == 3) == (io.with_stdout failed)
+
+  // Nothing is printed in another way. cli would print the help, and exit with 101 if that failed.
+  claim never uses Stdout except [io.with_stdout, cli.read, cli.report]
+  claim before cli.read(prints_help: prints_help) { not prints_help }
+  claim before cli.report(stop) { stop.reason is not :help }
+
   options = cli.read<Options>("pixel-lab") catch e { return cli.report(e) }
   text = answer(options.command) catch Refusal(refusal) {
     return io.report(2, "pixel-lab: {system.unquoted_line(refusal.message)}")

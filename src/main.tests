@@ -261,9 +261,22 @@ test "a shade or an opacity has to suit the pipeline" with scenarios {
   })
 }
 
+test "help is printed as an answer, and a wrong option as a mistake" with scenarios {
+  with_tool(() => {
+    expect run_command("report --help") == printed("""
+      usage: pixel-lab report [options] FILE
+      try every shade and opacity
+        -e, --extra-bits N  how many bits to try adding to each step (1 to 31) (4 by default)
+        -h, --help
+      """)
+    expect run_command("report --hlep")
+      == refused("unknown option --hlep. Did you mean --help? (see --help)")
+  })
+}
+
 test "a reader that goes away ends the tool with 141" with scenarios {
   with_tool(() => {
-    process = start_command("trace coarse 1")
+    process = start_command(each("trace coarse 1", "--help"))
     process.close_output()
     expect process.wait_for_exit(1m) == 141
   })
