@@ -25,6 +25,7 @@
 7. The steps' shares of the blame add up to the error.
 8. For any accepted gamma, `table gamma G` and `table gamma 1/G` undo each other exactly when nothing
    is rounded, in either order and from any input depth.
+9. Whenever what I asked for can't be written to a full disk, the exit code is 3.
 
 ## Other rules
 - If inputs tie for the worst error, the one with the lowest opacity is named, and then the lowest

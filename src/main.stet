@@ -105,6 +105,15 @@ fn answer(command: Command) -> Text {
   }
 }
 
+// Returns the exit code.
+fn print_answer(text: Str) -> u8 {
+  io.with_stdout(print => print(text)) catch e {
+    return io.report(3, "pixel-lab: the output is incomplete: {e}")
+  }
+
+  0
+}
+
 fn main() -> u8 {
   // The exit code says whether the answer was written.
   claim (result == 0) == (io.with_stdout returned _)
@@ -115,14 +124,14 @@ fn main() -> u8 {
   claim before cli.read(prints_help: prints_help) { not prints_help }
   claim before cli.report(stop) { stop.reason is not :help }
 
-  options = cli.read<Options>("pixel-lab") catch e { return cli.report(e) }
+  options = cli.read<Options>("pixel-lab", prints_help: false) catch e {
+    if e.reason is not :help { return cli.report(e) }
+    return print_answer(e.help.map(line => "{line.unquoted()}\n").join(""))
+  }
+
   text = answer(options.command) catch Refusal(refusal) {
     return io.report(2, "pixel-lab: {system.unquoted_line(refusal.message)}")
   }
 
-  io.with_stdout(print => print(text)) catch e {
-    return io.report(3, "pixel-lab: the output is incomplete: {e}")
-  }
-
-  0
+  print_answer(text)
 }
