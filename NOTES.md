@@ -1,19 +1,7 @@
 # Notes
 
 ## Open questions
-- **What is the exact value of a brightness curve?** Gamma curves aren't fractions. So a table *is*
-  its entries, joined by straight lines, and the reference follows those lines exactly. The distance
-  between a table and the ideal curve isn't counted as rounding error.
-- **Does opacity 0 count in a round trip?** Yes, since the spec says "every value". A pipeline can
-  test a narrower range of opacities, and the verdict then names that range. So multiplying and
-  dividing by opacity is lossy at any depth. The alternative is to start at 1 by default.
-- **Should a step be blamed for shades that merge without any rounding?** It is. Of
-  `divide by opacity, 16 bits` and `convert to 7 bits`, the first is blamed, for clipping at white,
-  though no extra bits would help it. The alternative is to count only what rounding merges.
-- **How long may a "short pipeline" be?** There's no limit on steps or on the file's size, and the
-  warning about a slow report counts only inputs. 24 steps with 8-bit opacities take 10 seconds.
-- **What is "the tested channel"?** One channel, with every shade at every opacity. Channels don't
-  affect each other, so a color is traced as three shades.
+None.
 
 ## Rules that must always hold
 1. The worst error that I'm shown is the true maximum: no shade and opacity does worse.
@@ -28,6 +16,18 @@
 9. Whenever what I asked for can't be written to a full disk, the exit code is 3.
 
 ## Other rules
+The owner has decided these:
+- A table is its entries joined by straight lines, and its distance from the ideal curve isn't
+  rounding error. Built-in tables have 256 entries.
+- Opacities start at 0 by default, and opacity 0 counts in a round trip. If a pipeline tests a
+  narrower range, the verdict names it.
+- A step is blamed for all the shades that merge at it, also by clipping. The "if exact" column shows
+  what would merge anyway.
+- A pipeline's size has no limit, and the warning about a slow report counts only inputs.
+- Means may be approximate, within README.md's bound.
+- One channel is tested at a time, so a color is traced as three shades.
+
+And the program has these too:
 - If inputs tie for the worst error, the one with the lowest opacity is named, and then the lowest
   shade. If steps tie for blame or for help from extra bits, the earliest is named.
 - The step that's most to blame for an error is the one that pushes furthest in that error's
