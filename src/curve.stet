@@ -176,7 +176,6 @@ pub proof fn inverse_undoes_table(curve: InvertibleCurve, x: Rational) {
   claim inverse_at(curve, curve.at(x)) == x
 
   index = line_spanning(curve, x)
-  table_is_straight(curve, index, x)
   line_solves_back(curve, index, x)
   any_line_gives_inverse(curve, index, curve.at(x))
 }
