@@ -14,6 +14,10 @@ None.
 8. For any accepted gamma, `table gamma G` and `table gamma 1/G` undo each other exactly when nothing
    is rounded, in either order and from any input depth.
 9. Whenever what I asked for can't be written to a full disk, the exit code is 3.
+10. A fit really meets my goal, at every tested shade and opacity, and a report on the printed
+    pipeline agrees.
+11. No free step of a fit can alone be given any smaller depth and still meet the goal.
+12. A shared depth is listed exactly when it meets the goal.
 
 ## Other rules
 The owner has decided these:
@@ -26,6 +30,16 @@ The owner has decided these:
 - A pipeline's size has no limit, and the warning about a slow report counts only inputs.
 - Means may be approximate, within README.md's bound.
 - One channel is tested at a time, so a color is traced as three shades.
+- Wherever `fit` says that depths miss the goal, it names the input that a report on them would: the
+  first that changes, or with `--within`, the worst.
+- "With one bit fewer" narrows that step alone, and is blank for a kept step or a fit of 1 bit.
+- With no fit, `fit` shows the miss at a shared depth of 32. For the lossless goal, it says so if that
+  input would change even with exact arithmetic.
+- `fit --pipeline` prints an `input` line, an `opacity` line with its range if a step uses the opacity,
+  and each step with its depth and rounding. Steps keep the user's words, singly spaced, with all of a
+  table's entries and no comments. A `convert` names its new depth.
+- `fit` refuses a bad E or step number, a pipeline with no free step, and the lossless goal on a
+  pipeline that isn't a round trip. A step that `--keep` repeats, or the last step, is harmless.
 
 And the program has these too:
 - If inputs tie for the worst error, the one with the lowest opacity is named, and then the lowest
@@ -46,4 +60,7 @@ And the program has these too:
 - A line, and so a comment, ends at LF, CR, CR LF or any of Unicode's other line breaks.
 - `input` and `opacity` lines come before the steps. An `opacity` line or `--opacity` is refused if
   no step uses the opacity, and `--opacity` is required if more than one is tested.
-- A report on more than 1,048,576 inputs first warns, on standard error, that it will be slow.
+- A report or a fit on more than 1,048,576 inputs first warns, on standard error, that it will be slow.
+- `--within` refuses a percentage, which could be meant as a share of white and not of a level.
+- The goal says "1 level" only if E is written as `1`. A printed pipeline says "1 bit".
+- If `--keep` is given more than once, all the steps that it lists are kept.
