@@ -177,6 +177,14 @@ pub fn Pipeline.inputs_at(self, opacity: Code) -> List<Input> {
 pub fn Pipeline.input_count(self) -> Int { @shades().size() * @opacities.size() }
 pub fn Pipeline.output_bits(self) -> Bits { @steps[@steps.size - 1].bits }
 
+// Changes one step's depth. The steps after it keep theirs, even if they were inherited.
+pub fn Pipeline.with_depth(take self, index: Size, bits: Bits) -> Pipeline {
+  require index < @steps.size
+
+  @steps[index].bits = bits
+  self
+}
+
 pub fn Pipeline.uses_opacity(self) -> Bool {
   claim result or @ignores_opacity()
 

@@ -1,0 +1,76 @@
+import ./goal { Tolerance }
+import ./samples { Sample }
+import ./syntax
+
+fn within(written: Str) -> Goal {
+  :within(Tolerance.parse(written) else panic("a bad tolerance"))
+}
+
+fn findings_on(description: Str, goal: Goal, kept: [Size] = []) -> Findings {
+  Search { written: syntax.parse(description), goal, kept }.run()
+}
+
+fn Findings.depths(self) -> List<Bits>? { (try @fit).steps.map(step => step.bits) }
+
+test "more bits can be worse" {
+  findings = findings_on("convert to 5 bits\nconvert to 8 bits, round down", :lossless)
+  expect findings.shared_depths == [8, 16, 24, 32] and findings.depths() == [8, 8]
+}
+
+test "gamma 2.2 needs 17 bits" {
+  expect findings_on("table gamma 2.2\ntable gamma 1/2.2", :lossless).depths() == [17, 8]
+}
+
+test "a kept step keeps a depth that it inherited" {
+  steps = "input 3 bits\nconvert to 9 bits\nmultiply by 1\nconvert to 3 bits"
+  expect findings_on(steps, :lossless).depths() == [3, 3, 3]
+  expect findings_on(steps, :lossless, kept: [1, 2, 1]).depths() == [3, 9, 3]
+}
+
+test "the file's own depths win if they trim to fewer bits" {
+  steps = "input 4 bits\ntable srgb, 7 bits\nmultiply by 1/3, 8 bits\ninverse table gamma 2, 4 bits"
+  findings = findings_on(steps, within("1/2"))
+  expect findings.shared_depths.first() == 9 and findings.depths() == [7, 8, 4]
+}
+
+test "no depth brings a shade back from opacity 0" {
+  findings = findings_on("input 2 bits\nmultiply by opacity\ndivide by opacity", :lossless)
+  expect findings.shared_depths.is_empty() and findings.fit is none
+}
+
+table SampleGoal | tolerance: Str? {
+  lossless       | none
+  exact          | "0"
+  half           | "1/2"
+  one            | "1"
+  loose          | "2.5"
+}
+
+test "a report agrees with a fit, and with the depths that were ruled out" (
+  sample: Sample,
+  wanted: SampleGoal,
+  kept_step: u8?,
+) {
+  var written = sample.pipeline()
+  last = written.steps.size - 1
+  goal = if wanted.tolerance is some(tolerance) { within(tolerance) } else { Goal.lossless }
+  if goal is :lossless { written.steps[last].bits = written.input_bits }
+  kept: List<Size> = if kept_step is some(number) { [Int(number) % (last + 1)] } else { [] }
+  search = Search { written, goal, kept }
+  findings = search.run()
+  for bits in 1..=32 {
+    expect findings.shared_depths.has(bits) == (goal.miss(search.at_shared_depth(bits)) is none)
+  }
+
+  has_start = findings.shared_depths.size > 0 or goal.miss(written) is none
+  expect (findings.fit is not none) == has_start
+  fit = findings.fit else return
+  expect goal.miss(fit) is none
+  for index, step in fit.steps {
+    if index == last or kept.has(index) {
+      expect step == written.steps[index]
+    } else {
+      for bits in 1..step.bits { expect goal.miss(fit.with_depth(index, bits)) is not none }
+    }
+  }
+}
