@@ -5,8 +5,11 @@ import io
 import system
 import ./bands
 import ./extra_bits { Extra }
+import ./fitting
+import ./goal { Goal, Tolerance }
 import ./pipeline { Code, Pipeline, Span }
 import ./report
+import ./search { Search }
 import ./syntax
 import ./tracing
 
@@ -31,6 +34,7 @@ type Command =
   | report(file: cli.FileOrDash, Widening)  // try every shade and opacity
   | shades(file: cli.FileOrDash, AtOpacity)  // list the shades that merge, and how far they drift
   | trace(file: cli.FileOrDash, shades: Shades, AtOpacity)  // follow shades through each step
+  | fit(file: cli.FileOrDash, Fitting)  // find how many bits are enough
 
 type Shades = List<Int> where it.size > 0
 
@@ -42,9 +46,15 @@ data AtOpacity {
   opacity: Int?,  // the opacity to use, as a whole number
 }
 
+data Fitting {
+  tolerance: Text?,  // allow an error of up to E levels, in place of a lossless round trip
+  keep: List<Text>,  // leave these steps' depths alone, as in 1,3
+}
+
 Options is cli.Cli { command as "COMMAND" }
 Widening is cli.Cli { extra_bits as "-e --extra-bits N" }
 AtOpacity is cli.Cli { opacity as "-a --opacity N" }
+Fitting is cli.Cli { tolerance as "--within E", keep as "--keep STEPS" }
 
 // The pipeline can't be read, or the command line doesn't suit it.
 type Refusal { message: Text }
@@ -77,6 +87,34 @@ fn chosen_opacity(pipeline: Pipeline, options: AtOpacity) -> Code {
   fail Refusal { message: "choose an opacity from {span.first} to {span.last} with --opacity" }
 }
 
+fn chosen_goal(options: Fitting) -> Goal {
+  written = options.tolerance else return :lossless
+  if Tolerance.parse(written) is some(tolerance) { return :within(tolerance) }
+  fail Refusal { message: "--within takes 0 or more levels, like 2, 0.5 or 1/3, not \"{written}\"" }
+}
+
+fn kept_index(pipeline: Pipeline, word: Str) -> Size {
+  count = pipeline.steps.size
+  if word.parse_digits(10) is some(number) and 1 <= number <= count { return number - 1 }
+  fail Refusal { message: "--keep takes step numbers from 1 to {count}, not \"{word}\"" }
+}
+
+fn chosen_search(pipeline: Pipeline, options: Fitting) -> Search {
+  search = Search {
+    written: pipeline,
+    goal: chosen_goal(options),
+    kept: options.keep.flat_map(list => list.split(',').map(word => kept_index(pipeline, word))),
+  }
+
+  if not search.has_free_step() {
+    fail Refusal { message: "there's no free step, since the last and any in --keep are kept" }
+  }
+
+  if search.goal.suits(pipeline) { return search }
+  depths = "{pipeline.input_bits}-bit shades come out as {pipeline.output_bits()}-bit ones"
+  fail Refusal { message: "this isn't a round trip, since {depths}. Set a goal with --within" }
+}
+
 // No input is ever skipped, and 16-bit shades at 16-bit opacities take hours.
 fn warn_if_slow(pipeline: Pipeline) {
   count = pipeline.input_count()
@@ -101,6 +139,11 @@ fn answer(command: Command) -> Text {
       pipeline = read_pipeline(file)
       shades = numbers.map(number => code_in(pipeline.shades(), number, "shade"))
       tracing.trace_shades(pipeline, shades, chosen_opacity(pipeline, options))
+    }
+    :fit(file, options) => {
+      search = chosen_search(read_pipeline(file), options)
+      warn_if_slow(search.written)
+      fitting.describe(search, search.run())
     }
   }
 }

@@ -178,11 +178,12 @@ pub fn Pipeline.input_count(self) -> Int { @shades().size() * @opacities.size() 
 pub fn Pipeline.output_bits(self) -> Bits { @steps[@steps.size - 1].bits }
 
 // Changes one step's depth. The steps after it keep theirs, even if they were inherited.
-pub fn Pipeline.with_depth(take self, index: Size, bits: Bits) -> Pipeline {
+pub fn Pipeline.with_depth(self, index: Size, bits: Bits) -> Pipeline {
   require index < @steps.size
 
-  @steps[index].bits = bits
-  self
+  var changed = copy self
+  changed.steps[index].bits = bits
+  changed
 }
 
 pub fn Pipeline.uses_opacity(self) -> Bool {

@@ -41,13 +41,17 @@ fn coverage(pipeline: Pipeline) -> Text {
     """
 }
 
-fn worst_error(pipeline: Pipeline, errors: Errors) -> Text {
+pub fn worst_error_line(pipeline: Pipeline, errors: Errors) -> Text {
   worst = in_levels(errors.worst, pipeline.output_bits())
   ratio = worst.lowest_terms()
   exactly = if ratio.contains("/") { " (exactly {ratio})" } else { "" }
   input = wording.input_name(pipeline, errors.worst_input)
-  heading = "Worst error: {wording.levels(worst)}{exactly}, from {input}\n"
-  if worst.sign() == 0 { return heading + indented("Every output is exact.") }
+  "Worst error: {wording.levels(worst)}{exactly}, from {input}\n"
+}
+
+fn worst_error(pipeline: Pipeline, errors: Errors) -> Text {
+  heading = worst_error_line(pipeline, errors)
+  if errors.worst.sign() == 0 { return heading + indented("Every output is exact.") }
   mean = in_levels(errors.mean, pipeline.output_bits())
   heading
     + tracing.walk_through(pipeline, errors.worst_input)

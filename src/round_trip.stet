@@ -43,6 +43,13 @@ pub fn verdict(pipeline: Pipeline) -> Verdict {
   :lossless
 }
 
+// Whether the input would change even without any rounding.
+pub fn changes_by_design(pipeline: Pipeline, input: Input) -> Bool {
+  require pipeline.tests(input)
+
+  not pipeline.reference(input).equals(pipeline.stored_after(input, 0).value())
+}
+
 // `by_design` counts the changed inputs that would also change without any rounding.
 pub data Losses { changed: Int = 0, by_design: Int = 0, lossless_opacities: List<Code> = [] }
 
@@ -55,9 +62,7 @@ pub fn count_losses(pipeline: Pipeline) -> Losses {
       pipeline.inputs_at(opacity).filter(input => pipeline.output(input).code != input.shade)
     if changed.is_empty() { losses.lossless_opacities.push(opacity) }
     losses.changed += changed.size
-    losses.by_design += changed.count(input => {
-      not pipeline.reference(input).equals(pipeline.stored_after(input, 0).value())
-    })
+    losses.by_design += changed.count(input => changes_by_design(pipeline, input))
   }
 
   losses

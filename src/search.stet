@@ -13,6 +13,10 @@ pub fn Search.is_free(self, index: Int) -> Bool {
   0 <= index < @written.steps.size - 1 and not @kept.has(index)
 }
 
+pub fn Search.has_free_step(self) -> Bool {
+  any index in 0..@written.steps.size { @is_free(index) }
+}
+
 pub fn Search.at_shared_depth(self, bits: Bits) -> Pipeline {
   var shared = copy @written
   for index in 0..@written.steps.size {

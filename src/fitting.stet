@@ -1,0 +1,77 @@
+// The answer of `fit`, which says what a search found.
+import unicode
+import ./goal { Goal }
+import ./pipeline { Code, Input, Pipeline, max_bits }
+import ./report
+import ./round_trip
+import ./search { Findings, Search }
+import ./sweep
+import ./wording { in_levels }
+
+pub fn describe(search: Search, findings: Findings) -> Text {
+  as_written = if search.goal.miss(search.written) is some(input) {
+    "not met, since {miss_name(search.goal, search.written, input)}"
+  } else {
+    "met"
+  }
+
+  depths = wording.runs(findings.shared_depths.map(bits => Code(bits)))
+  outcome = if findings.fit is some(fit) { fitted_depths(search, fit) } else { no_fit(search) }
+  """
+    Goal: {goal_name(search.goal)}
+    As written: {as_written}
+    Shared depths that meet it: {if depths.is_empty() { "none" } else { depths.join(", ") }}
+
+    {outcome}
+    """
+}
+
+fn goal_name(goal: Goal) -> Text {
+  match goal {
+    :lossless => "a lossless round trip"
+    :within(tolerance) => {
+      unit = if tolerance.written == "1" { "level" } else { "levels" }
+      "a worst error of at most {tolerance.written} {unit}"
+    }
+  }
+}
+
+fn miss_name(goal: Goal, pipeline: Pipeline, input: Input) -> Text {
+  name = wording.input_name(pipeline, input)
+  match goal {
+    :lossless => "{name} comes back as {pipeline.output(input).code}"
+    :within(_) => {
+      "{name} is off by {wording.levels(in_levels(pipeline.error(input), pipeline.output_bits()))}"
+    }
+  }
+}
+
+fn fitted_depths(search: Search, fit: Pipeline) -> Text {
+  var rows: List<List<Text>> = [["step", "written", "fitted", "with one bit fewer"]]
+  for index, step in search.written.steps {
+    var row: List<Text> = ["{index + 1}. {step.label}", "{step.bits}"]
+    bits = fit.steps[index].bits
+    row.push(if search.is_free(index) { "{bits}" } else { "kept" })
+    if search.is_free(index) and bits > 1 {
+      narrower = fit.with_depth(index, bits - 1)
+      input = search.goal.miss(narrower) else panic("a fit has a bit to spare")
+      row.push(miss_name(search.goal, narrower, input))
+    }
+
+    rows.push(row)
+  }
+
+  depths = wording.indented(unicode.format_table(rows, [:left, :right, :right, :left]))
+  "Fitted depths\n{depths}\n{report.worst_error_line(fit, sweep.measure(fit))}"
+}
+
+fn no_fit(search: Search) -> Text {
+  widest = search.at_shared_depth(max_bits)
+  input = search.goal.miss(widest) else panic("a shared depth meets the goal, and there's no fit")
+  var text = "No fit found. At {max_bits} bits, {miss_name(search.goal, widest, input)}.\n"
+  if search.goal is :lossless and round_trip.changes_by_design(widest, input) {
+    text.add("It would change even with exact arithmetic.\n")
+  }
+
+  text
+}
