@@ -49,6 +49,7 @@ data AtOpacity {
 data Fitting {
   tolerance: Text?,  // allow an error of up to E levels, in place of a lossless round trip
   keep: List<Text>,  // leave these steps' depths alone, as in 1,3
+  pipeline: Bool,    // print only the fitted pipeline
 }
 
 Options is cli.Cli { command as "COMMAND" }
@@ -58,6 +59,9 @@ Fitting is cli.Cli { tolerance as "--within E", keep as "--keep STEPS" }
 
 // The pipeline can't be read, or the command line doesn't suit it.
 type Refusal { message: Text }
+
+// The fitted pipeline was asked for, and there isn't one.
+type NoFit {}
 
 fn read_pipeline(file: cli.FileOrDash) -> Pipeline {
   bytes = io.reader_or_stdin(file.path()).read_all() catch e { fail Refusal { message: "{e}" } }
@@ -143,7 +147,9 @@ fn answer(command: Command) -> Text {
     :fit(file, options) => {
       search = chosen_search(read_pipeline(file), options)
       warn_if_slow(search.written)
-      fitting.describe(search, search.run())
+      findings = search.run()
+      if not options.pipeline { return fitting.describe(search, findings) }
+      syntax.write(findings.fit else fail NoFit {})
     }
   }
 }
@@ -172,8 +178,11 @@ fn main() -> u8 {
     return print_answer(e.help.map(line => "{line.unquoted()}\n").join(""))
   }
 
-  text = answer(options.command) catch Refusal(refusal) {
-    return io.report(2, "pixel-lab: {system.unquoted_line(refusal.message)}")
+  text = answer(options.command) catch e {
+    return match e {
+      Refusal(refusal) => io.report(2, "pixel-lab: {system.unquoted_line(refusal.message)}")
+      NoFit(_) => io.report(1, "pixel-lab: no fit found")
+    }
   }
 
   print_answer(text)

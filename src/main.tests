@@ -373,6 +373,41 @@ test "a step may be kept more than once, and so may the last" with scenarios {
   })
 }
 
+test "--pipeline prints the fit, and a report on it agrees" with scenarios {
+  with_tool(() => {
+    steps = """
+      # A faint layer, kept in linear light
+      input 5 bits
+      opacity 3 bits, from 1 to 7
+
+      table 0 16  64 144 255 of 255, round even, 12 bits  # mine
+      multiply by opacity
+      convert to 6 bits, round down
+      divide by opacity
+      inverse table 0 16 64 144 255 of 255, 5 bits
+      """
+    fitted = run_command("fit - --keep 2 --pipeline", input: steps)
+    expect fitted == printed("""
+      input 5 bits
+      opacity 3 bits, from 1 to 7
+      table 0 16 64 144 255 of 255, 7 bits, round even
+      multiply by opacity, 12 bits, round nearest
+      convert to 12 bits, round down
+      divide by opacity, 7 bits, round nearest
+      inverse table 0 16 64 144 255 of 255, 5 bits, round nearest
+      """)
+    expect run_command("report -", input: fitted.stdout).stdout.contains("Round trip: lossless\n")
+  })
+}
+
+test "with no fit, --pipeline prints nothing and exits with 1" with scenarios {
+  with_tool(() => {
+    steps = "multiply by 0.5\nconvert to 5 bits\n"
+    expect run_command("fit - --within 0.25 --pipeline", input: steps)
+      == CommandResult { exit_code: 1, stderr: "pixel-lab: no fit found\n" }
+  })
+}
+
 test "a fit that can't be searched for is refused" with scenarios {
   with_tool(() => {
     for bad in ["-1", "1/0", "half", "50%", ""] {

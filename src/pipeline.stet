@@ -121,8 +121,9 @@ pub fn Operation.uses_opacity(self) -> Bool {
   }
 }
 
-// `label` is the operation in the user's words, and `bits` is the depth that its result is kept at.
-pub data Step { label: Text, operation: Operation, bits: Bits, rounding: Rounding }
+// `words` is the operation as the user wrote it, and `label` is the same with a table's entries
+// left out. `bits` is the depth that its result is kept at.
+pub data Step { words: Text, label: Text, operation: Operation, bits: Bits, rounding: Rounding }
 
 // Does the operation exactly, and then rounds once.
 pub fn Step.run(self, pixel: Pixel, opacity: Fraction) -> Pixel {

@@ -20,7 +20,7 @@ test "a result stays between black and white" {
 }
 
 fn eight_bit_step(operation: Operation, rounding: Rounding) -> Step {
-  Step { label: "", operation, bits: 8, rounding }
+  Step { words: "", label: "", operation, bits: 8, rounding }
 }
 
 test "multiplying agrees with the usual integer formulas" (shade: u8, opacity: u8) {

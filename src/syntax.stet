@@ -1,4 +1,4 @@
-// Reads the text that describes a pipeline. README.md gives the language.
+// Reads and writes the text that describes a pipeline. README.md gives the language.
 import ./curve { Curve }
 import ./fraction { Fraction, Proportion, Rounding }
 import ./pipeline { Amount, Bits, InputBits, Operation, Pipeline, Span, Step, white }
@@ -145,6 +145,7 @@ fn parse_step(words: [Str], options: [List<Str>], bits_before: Bits) -> Step {
   }
 
   Step {
+    words: words.join(" "),
     label: label_of(words),
     operation,
     bits: bits else bits_before,
@@ -218,3 +219,22 @@ fn parse_proportion(word: Str) -> Proportion {
     message: "expected a number from 0 to 1, like 0.5, 50% or 128/255, not \"{word}\"",
   }
 }
+
+// Writes a pipeline for `parse` to read back, with nothing left to a default.
+pub fn write(pipeline: Pipeline) -> Text {
+  var text = "input {depth_name(pipeline.input_bits)}\n"
+  if pipeline.uses_opacity() {
+    span = pipeline.opacities
+    text.add("opacity {depth_name(pipeline.opacity_bits)}, from {span.first} to {span.last}\n")
+  }
+
+  for step in pipeline.steps {
+    // A convert's words name the depth that it was read with, which a fit may have changed.
+    start = if step.operation is :convert { "convert to" } else { "{step.words}," }
+    text.add("{start} {depth_name(step.bits)}, round {step.rounding.name}\n")
+  }
+
+  text
+}
+
+fn depth_name(bits: Bits) -> Text { bits.with_noun("bit", "bits") }

@@ -1,3 +1,5 @@
+import ./samples { Sample }
+
 const everything = """
   # A comment, and then a blank line.
 
@@ -33,6 +35,30 @@ test "every 8-bit opacity is tested, if a step uses it" {
   expect parse("multiply by opacity").opacities == Span { first: 0, last: 255 }
   expect parse("multiply by 1/2").opacities == Span { first: 255, last: 255 }
   expect parse("\u{feff}multiply by 1/2\r\n").input_bits == 8
+}
+
+test "a pipeline is written in the user's words, with every depth and rounding" {
+  expect write(parse(everything).with_depth(3, 1)) == """
+    input 6 bits
+    opacity 4 bits, from 1 to 9
+    multiply by opacity, 12 bits, round down
+    over 1/2 at opacity, 12 bits, round nearest
+    blend onto 0.2 at 25%, 12 bits, round up
+    convert to 1 bit, round even
+    divide by 1/2, 5 bits, round nearest
+    table gamma 1/2.2, 5 bits, round nearest
+    inverse table 0 1 4 9 of 9, 7 bits, round nearest
+    inverse table srgb, 7 bits, round nearest
+
+    """
+  expect write(parse("divide by\topacity"))
+    == "input 8 bits\nopacity 8 bits, from 0 to 255\ndivide by opacity, 8 bits, round nearest\n"
+}
+
+test "what's written reads back the same, at any depth" (sample: Sample, position: u8, bits: Bits) {
+  original = sample.pipeline()
+  changed = original.with_depth(Int(position) % original.steps.size, bits)
+  expect parse(write(changed)) == changed
 }
 
 fn complaint(text: Str) -> Text {

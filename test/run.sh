@@ -43,6 +43,7 @@ expect_full_disk report faint
 expect_full_disk shades faint --opacity 2
 expect_full_disk trace faint 0 --opacity 2
 expect_full_disk fit faint
+expect_full_disk fit faint --within 255 --pipeline
 
 # The message may be lost too.
 expect_exit 3 sh -c '"$PROGRAM" --help > /dev/full 2>&1'
