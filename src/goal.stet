@@ -1,6 +1,7 @@
 // What a fit has to achieve, and whether a pipeline does.
+import parallel
 import ./fraction { Fraction }
-import ./pipeline { Input, Pipeline }
+import ./pipeline { Code, Input, Pipeline }
 import ./round_trip
 import ./sweep
 import ./wording { in_levels }
@@ -32,12 +33,22 @@ fn Goal.allows(self, pipeline: Pipeline, input: Input) -> Bool {
   }
 }
 
-pub fn Goal.is_met_by(self, pipeline: Pipeline) -> Bool {
-  for opacity in pipeline.opacities.first..pipeline.opacities.last + 1 {
-    if not pipeline.inputs_at(opacity).all(input => @allows(pipeline, input)) { return false }
-  }
+fn Goal.first_miss_at(self, pipeline: Pipeline, opacity: Code) -> Input? {
+  require pipeline.opacities.has(opacity)
 
-  true
+  pipeline.inputs_at(opacity).first_where(input => not @allows(pipeline, input))
+}
+
+// `suspects` has the inputs that missed at other depths, and gains any new one. They're tried
+// first, since they usually miss again, but a pipeline only passes once every input has been tried.
+pub fn Goal.is_met_by(self, pipeline: Pipeline, edit suspects: List<Input>) -> Bool {
+  if suspects.any(input => pipeline.tests(input) and not @allows(pipeline, input)) { return false }
+  span = pipeline.opacities
+  opacities = List.filled_by(span.size(), row => Code(span.first + row))
+  row = parallel.find_where(opacities, opacity => @first_miss_at(pipeline, opacity) is not none)
+    else return true
+  suspects.push(@first_miss_at(pipeline, opacities[row]) else panic("this row has a miss"))
+  false
 }
 
 // Returns none if the goal is met, and otherwise the input that a report would name: the first that

@@ -1,7 +1,7 @@
 // Searches for the fewest bits that meet a goal. More bits can be worse, so no depth is ruled in or
 // out by its neighbors.
 import ./goal { Goal }
-import ./pipeline { Bits, Pipeline, max_bits }
+import ./pipeline { Bits, Input, Pipeline, max_bits }
 
 // `kept` has the indexes of the steps that the user asked to leave alone.
 pub data Search { written: Pipeline, goal: Goal, kept: List<Size> }
@@ -26,32 +26,37 @@ pub fn Search.at_shared_depth(self, bits: Bits) -> Pipeline {
   shared
 }
 
-fn Search.shared_depths(self) -> List<Bits> {
+fn Search.shared_depths(self, edit suspects: List<Input>) -> List<Bits> {
   var depths = List<Bits>()
   for bits in 1..max_bits + 1 {
-    if @goal.is_met_by(@at_shared_depth(bits)) { depths.push(bits) }
+    if @goal.is_met_by(@at_shared_depth(bits), edit suspects) { depths.push(bits) }
   }
 
   depths
 }
 
 // Returns the fewest bits that meet the goal at this step, if that's fewer than it has.
-fn Search.smaller_depth(self, pipeline: Pipeline, index: Size) -> Bits? {
+fn Search.smaller_depth(
+  self,
+  pipeline: Pipeline,
+  index: Size,
+  edit suspects: List<Input>,
+) -> Bits? {
   require index < pipeline.steps.size
 
   for bits in 1..pipeline.steps[index].bits {
-    if @goal.is_met_by(pipeline.with_depth(index, bits)) { return bits }
+    if @goal.is_met_by(pipeline.with_depth(index, bits), edit suspects) { return bits }
   }
 
   none
 }
 
-fn Search.trimmed(self, take start: Pipeline) -> Pipeline {
+fn Search.trimmed(self, take start: Pipeline, edit suspects: List<Input>) -> Pipeline {
   var fit = start
   loop {
     var has_changed = false
     for index in 0..@written.steps.size {
-      if @is_free(index) and @smaller_depth(fit, index) is some(bits) {
+      if @is_free(index) and @smaller_depth(fit, index, edit suspects) is some(bits) {
         fit = fit.with_depth(index, bits)
         has_changed = true
       }
@@ -64,11 +69,15 @@ fn Search.trimmed(self, take start: Pipeline) -> Pipeline {
 fn total_bits(pipeline: Pipeline) -> Int { pipeline.steps.sum(step => Int(step.bits)) }
 
 pub fn Search.run(self) -> Findings {
-  shared_depths = @shared_depths()
+  var suspects = List<Input>()
+  shared_depths = @shared_depths(edit suspects)
 
   // The shared depth comes first, so that it wins a tie.
   var fits = List<Pipeline>()
-  if shared_depths.first() is some(bits) { fits.push(@trimmed(@at_shared_depth(bits))) }
-  if @goal.is_met_by(@written) { fits.push(@trimmed(@written)) }
+  if shared_depths.first() is some(bits) {
+    fits.push(@trimmed(@at_shared_depth(bits), edit suspects))
+  }
+
+  if @goal.is_met_by(@written, edit suspects) { fits.push(@trimmed(@written, edit suspects)) }
   Findings { shared_depths, fit: fits.min_by(fit => total_bits(fit)) }
 }
