@@ -33,6 +33,47 @@ test "the file's own depths win if they trim to fewer bits" {
   expect findings.shared_depths.first() == 9 and findings.depths() == [7, 8, 4]
 }
 
+test "on a tie, the fit is the one from the shared depth" {
+  steps = """
+    input 3 bits
+    opacity 2 bits
+    over 0.3 at opacity, 4 bits
+    over 1/3 at 0.6, 4 bits, round down
+    inverse table 0 1 4 9 of 9, 3 bits
+    table srgb, 2 bits
+    """
+  search = Search { written: syntax.parse(steps), goal: within("0.75"), kept: [] }
+  var suspects = List<Input>()
+  expect search.goal.miss(search.written) is none
+  expect search.trimmed(search.written, edit suspects) == search.written
+  expect search.run().depths() == [3, 4, 4, 2]
+}
+
+test "the file's own depths may be the only start" {
+  steps = """
+    input 3 bits
+    convert to 8 bits, round down
+    table srgb, 12 bits, round up
+    inverse table srgb, 3 bits
+    convert to 3 bits, round up
+    """
+  findings = findings_on(steps, :lossless)
+  expect findings.shared_depths.is_empty() and findings.depths() == [3, 5, 3, 3]
+}
+
+test "trimming a later step can let an earlier one lose more bits" {
+  steps = """
+    input 4 bits
+    table gamma 2.2
+    table gamma 2.2, round up
+    table gamma 1/2.2, round up
+    table gamma 1/2.2, round down
+    """
+
+  // The first pass leaves 15, 15 and 8.
+  expect findings_on(steps, :lossless).depths() == [8, 15, 8, 4]
+}
+
 test "no depth brings a shade back from opacity 0" {
   findings = findings_on("input 2 bits\nmultiply by opacity\ndivide by opacity", :lossless)
   expect findings.shared_depths.is_empty() and findings.fit is none

@@ -201,3 +201,39 @@ def report(p, extra):
     yield f"Errors are in levels of the {p.steps[-1].bits}-bit output, where white is {p.output_white}."
     for section in worst_error(p), maps(p), round_trip(p), surviving_shades(p), advice(p, extra):
         yield from section
+
+
+def miss(search, depths):
+    p, case = search.at(depths), search.miss(depths)
+    if search.within is None:
+        return f"{case_name(p, case)} comes back as {p.output(case)}"
+    return f"{case_name(p, case)} is off by {counted(p.error(case), 'level')}"
+
+
+def fit(search):
+    within = search.within
+    yield "Goal: " + (f"a worst error of at most {within} level{'s' * (within != '1')}" if within
+                      else "a lossless round trip")
+    yield "As written: " + ("met" if search.meets(search.own) else f"not met, since {miss(search, search.own)}")
+    yield f"Shared depths that meet it: {ranges(search.shared) or 'none'}"
+    if not search.fit:
+        widest = search.sharing(32)
+        yield f"No fit found. At 32 bits, {miss(search, widest)}."
+        exact = search.written.exact[search.miss(widest)]
+        if not within and exact[-1] != exact[0]:
+            yield "It would change even with exact arithmetic."
+        return
+    yield "Fitted depths"
+    yield "step written fitted with one bit fewer"
+    for i, (step, bits) in enumerate(zip(search.written.steps, search.fit)):
+        fewer = miss(search, search.changed(search.fit, [i], bits - 1)) if i in search.free and bits > 1 else ""
+        yield f"{i + 1}. {label(step)} {step.bits} {bits if i in search.free else 'kept'} {fewer}"
+    yield next(worst_error(search.at(search.fit)))
+
+
+def written_out(p):
+    yield f"input {counted(p.input_bits, 'bit')}"
+    if p.uses_opacity:
+        yield f"opacity {counted(p.opacity_bits, 'bit')}, from {p.opacities[0]} to {p.opacities[-1]}"
+    for name, bits, rule in p.steps:
+        yield ("convert to" if name == "convert" else f"{name},") + f" {counted(bits, 'bit')}, round {rule}"

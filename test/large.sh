@@ -14,6 +14,10 @@ grep -q 'trying 1,114,112 inputs will take a while' err
 grep -q '^Worst error: 0 levels' out
 grep -q '^Round trip: lossless' out
 
+"$PROGRAM" fit deep --pipeline > out 2> err
+grep -q 'trying 1,114,112 inputs will take a while' err
+grep -q '^multiply by opacity, 32 bits, round nearest$' out
+
 "$PROGRAM" shades deep --opacity 1 > out
 grep -q '^Surviving shades at opacity 1/65535: 65536 of 65536$' out
 [ "$(wc -l < out)" -eq 65538 ]
@@ -34,3 +38,15 @@ for _ in $(seq 20); do echo 'table srgb, 24 bits'; echo 'inverse table srgb, 8 b
 [ ! -s err ]
 grep -q '^Worst error: 0 levels' out
 grep -q '^Round trip: lossless' out
+
+# Five steps on 8-bit shades and opacities take seconds to fit, and not minutes.
+cat > five <<END
+table gamma 2.2, 32 bits
+blend onto 128/255 at opacity, round down
+table gamma 1/2.2, round up
+table srgb
+inverse table srgb, 8 bits
+END
+timeout 120 "$PROGRAM" fit five --within 1 > out 2> err
+[ ! -s err ]
+grep -q '^Shared depths that meet it: 15-32$' out

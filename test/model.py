@@ -4,6 +4,7 @@ from bisect import bisect_left
 from collections import namedtuple
 from decimal import Decimal as D
 from fractions import Fraction as F
+from functools import cache
 
 ROUNDING = {"down": math.floor, "up": math.ceil, "nearest": lambda x: math.floor(x + F(1, 2)), "even": round}
 
@@ -128,6 +129,10 @@ class Pipeline:
                  for i, step in enumerate(self.steps)]
         return Pipeline(self.input_bits, self.opacity_bits, self.span, steps)
 
+    def with_depths(self, depths):
+        steps = [step._replace(bits=bits) for step, bits in zip(self.steps, depths)]
+        return Pipeline(self.input_bits, self.opacity_bits, self.span, steps)
+
     def text(self):
         lines = [f"input {self.input_bits} bits"]
         if self.uses_opacity:
@@ -135,3 +140,37 @@ class Pipeline:
         for name, bits, rule in self.steps:
             lines.append(("convert to" if name == "convert" else f"{name},") + f" {bits} bits, round {rule}")
         return "\n".join(lines)
+
+
+class Search:
+    """`within` is E as it's written, or None for a lossless round trip. `kept` has step numbers."""
+
+    def __init__(self, written, within, kept):
+        self.written, self.within = written, within
+        self.free = [i for i in range(len(written.steps) - 1) if i + 1 not in kept]
+        self.own = tuple(step.bits for step in written.steps)
+        self.at = cache(written.with_depths)
+        self.shared = [bits for bits in range(1, 33) if self.meets(self.sharing(bits))]
+        starts = [self.sharing(bits) for bits in self.shared[:1]] + [self.own] * self.meets(self.own)
+        self.fit = min(map(self.trim, starts), key=sum, default=None)
+
+    def changed(self, depths, indexes, bits):
+        return tuple(bits if i in indexes else old for i, old in enumerate(depths))
+
+    def sharing(self, bits):
+        return self.changed(self.own, self.free, bits)
+
+    def miss(self, depths):
+        p = self.at(depths)
+        if self.within is None:
+            return next((case for case in p.cases if p.output(case) != case[0]), None)
+        return max(p.cases, key=p.error) if p.worst_error() > F(self.within) else None
+
+    def meets(self, depths):
+        return self.miss(depths) is None
+
+    def trim(self, start):
+        depths = start
+        for i in self.free:
+            depths = next(filter(self.meets, (self.changed(depths, [i], bits) for bits in range(1, 33))))
+        return depths if depths == start else self.trim(depths)

@@ -1,0 +1,64 @@
+#!/usr/bin/env python3
+"""Compares what `fit` prints with the search in model.py, and has a report confirm each fit."""
+import os
+import random
+import re
+import subprocess
+from fractions import Fraction as F
+
+import expected
+from model import OPERATIONS, ROUNDING, Pipeline, Search
+
+draw = random.Random(1)
+
+
+def run(text, *args):
+    return subprocess.run([os.environ["PROGRAM"], *args], input=text, encoding="utf-8", capture_output=True)
+
+
+def compare(p, args, exit_code, lines):
+    answer = run(p.text(), *args)
+    printed = [" ".join(line.split()) for line in answer.stdout.splitlines() if line]
+    wanted = [line.strip() for line in lines]
+    assert (answer.returncode, printed) == (exit_code, wanted), \
+        f"expected {wanted} from {args} on\n{p.text()}\n{answer.stdout}{answer.stderr}"
+    return answer.stdout
+
+
+def check(p, within, kept):
+    args = ["fit", "-"] + ["--within", within] * bool(within) + ["--keep", ",".join(map(str, kept))] * bool(kept)
+    search = Search(p, within, kept)
+    if not search.free:
+        compare(p, args, 2, [])
+        return
+    compare(p, args, 0, expected.fit(search))
+    if not search.fit:
+        compare(p, args + ["--pipeline"], 1, [])
+        return
+    fitted = compare(p, args + ["--pipeline"], 0, expected.written_out(search.at(search.fit)))
+    report = run(fitted, "report", "-").stdout
+    levels, exactly = re.search(r"Worst error: (\S+) levels?(?: \(exactly (\S+)\))?", report).groups()
+    assert F(exactly or levels) <= F(within) if within else "Round trip: lossless" in report, report
+
+
+# Few random pipelines could come back unchanged, so a round trip undoes its own steps.
+UNDOING = [("convert", "convert"), ("multiply by opacity", "divide by opacity"),
+           ("table srgb", "inverse table srgb"), ("table gamma 2.2", "table gamma 1/2.2")]
+
+
+def random_search():
+    input_bits, within = draw.randint(1, 4), draw.choice([None, None, "0", "1/2", "0.75", "1", "2"])
+    if within:
+        names = draw.choices(list(OPERATIONS), k=draw.randint(2, 5))
+    else:
+        pairs = draw.choices(UNDOING, k=draw.randint(1, 2))
+        names = [there for there, _ in pairs] + [back for _, back in reversed(pairs)]
+    depths = [draw.choice([input_bits, draw.randint(1, 12), draw.randint(1, 32)]) for _ in names]
+    depths[-1] = draw.randint(1, 5) if within else input_bits
+    steps = [(name, bits, draw.choice([*ROUNDING, "nearest"])) for name, bits in zip(names, depths)]
+    kept = draw.choices(range(1, len(steps) + 1), k=draw.choice([0, 0, 0, 1, 2]))
+    return Pipeline(input_bits, 2, draw.choice([None, (1, 3), (1, 3)]), steps), within, kept
+
+
+for _ in range(200):
+    check(*random_search())
