@@ -181,6 +181,10 @@ pub fn Pipeline.output_bits(self) -> Bits { @steps[@steps.size - 1].bits }
 // Changes one step's depth. The steps after it keep theirs, even if they were inherited.
 pub fn Pipeline.with_depth(self, index: Size, bits: Bits) -> Pipeline {
   require index < @steps.size
+  claim result.steps.size == @steps.size and result == Pipeline { ..self, steps: result.steps }
+  claim every other, step in @steps {
+    result.steps[other] == if other == index { Step { ..step, bits } } else { step }
+  }
 
   var changed = copy self
   changed.steps[index].bits = bits

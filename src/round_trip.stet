@@ -6,7 +6,7 @@ pub type Verdict =
   | lossy(first_changed: Input)
   | not_a_round_trip  // The output has another depth than the input.
 
-spec fn comes_back(pipeline: Pipeline, input: Input) -> Bool {
+pub spec fn comes_back(pipeline: Pipeline, input: Input) -> Bool {
   pipeline.tests(input)
     and pipeline.true_output(input).code == input.shade
     and pipeline.true_output(input).bits == pipeline.input_bits

@@ -1,7 +1,7 @@
 // Searches for the fewest bits that meet a goal. More bits can be worse, so no depth is ruled in or
 // out by its neighbors.
 import ./goal { Goal }
-import ./pipeline { Bits, Input, Pipeline, max_bits }
+import ./pipeline { Bits, Input, Pipeline, Step, max_bits }
 
 // `kept` has the indexes of the steps that the user asked to leave alone.
 pub data Search { written: Pipeline, goal: Goal, kept: List<Size> }
@@ -17,7 +17,38 @@ pub fn Search.has_free_step(self) -> Bool {
   any index in 0..@written.steps.size { @is_free(index) }
 }
 
+// Whether the pipeline is the one that was written, apart from the depths of steps that are neither
+// listed as kept nor the last.
+spec fn Search.permits(self, pipeline: Pipeline) -> Bool {
+  pipeline.steps.size == @written.steps.size
+    and pipeline == Pipeline { ..@written, steps: pipeline.steps }
+    and every index, step in @written.steps {
+      is_kept = @kept.has(index) or index == @written.steps.size - 1
+      pipeline.steps[index]
+        == if is_kept { step } else { Step { ..step, bits: pipeline.steps[index].bits } }
+    }
+}
+
+// Whether this step misses the goal at every depth below `bits`, with the others as they stand.
+spec fn Search.needs(self, pipeline: Pipeline, index: Int, bits: Bits) -> Bool {
+  0 <= index < pipeline.steps.size
+    and every fewer in 1..bits { not @goal.holds(pipeline.with_depth(index, fewer)) }
+}
+
+spec fn Search.is_fit(self, pipeline: Pipeline) -> Bool {
+  @permits(pipeline) and @goal.holds(pipeline) and every index, step in pipeline.steps {
+    if not @kept.has(index) and index != pipeline.steps.size - 1 {
+      @needs(pipeline, index, step.bits)
+    }
+  }
+}
+
 pub fn Search.at_shared_depth(self, bits: Bits) -> Pipeline {
+  claim @permits(result)
+  claim every index, step in result.steps {
+    step.bits == bits or @kept.has(index) or index == result.steps.size - 1
+  }
+
   var shared = copy @written
   for index in 0..@written.steps.size {
     if @is_free(index) { shared.steps[index].bits = bits }
@@ -27,6 +58,8 @@ pub fn Search.at_shared_depth(self, bits: Bits) -> Pipeline {
 }
 
 fn Search.shared_depths(self, edit suspects: List<Input>) -> List<Bits> {
+  claim every bits in 1..=32 { result.has(bits) == @goal.holds(@at_shared_depth(bits)) }
+
   var depths = List<Bits>()
   for bits in 1..max_bits + 1 {
     if @goal.is_met_by(@at_shared_depth(bits), edit suspects) { depths.push(bits) }
@@ -43,6 +76,10 @@ fn Search.smaller_depth(
   edit suspects: List<Input>,
 ) -> Bits? {
   require index < pipeline.steps.size
+  claim @needs(pipeline, index, result else pipeline.steps[index].bits)
+  claim if result is some(bits) {
+    bits < pipeline.steps[index].bits and @goal.holds(pipeline.with_depth(index, bits))
+  }
 
   for bits in 1..pipeline.steps[index].bits {
     if @goal.is_met_by(pipeline.with_depth(index, bits), edit suspects) { return bits }
@@ -52,10 +89,23 @@ fn Search.smaller_depth(
 }
 
 fn Search.trimmed(self, take start: Pipeline, edit suspects: List<Input>) -> Pipeline {
+  proved require @permits(start), @goal.holds(start)
+  claim @is_fit(result)
+
   var fit = start
   loop {
+    invariant @permits(fit) and @goal.holds(fit)
+    decreases total_bits(fit)
+
+    spec before = total_bits(fit)
     var has_changed = false
     for index in 0..@written.steps.size {
+      invariant @permits(fit) and @goal.holds(fit)
+      invariant if has_changed { total_bits(fit) < before } else { total_bits(fit) == before }
+      invariant has_changed or every done in 0..index {
+        if @is_free(done) { @needs(fit, done, fit.steps[done].bits) }
+      }
+
       if @is_free(index) and @smaller_depth(fit, index, edit suspects) is some(bits) {
         fit = fit.with_depth(index, bits)
         has_changed = true
@@ -69,6 +119,14 @@ fn Search.trimmed(self, take start: Pipeline, edit suspects: List<Input>) -> Pip
 fn total_bits(pipeline: Pipeline) -> Int { pipeline.steps.sum(step => Int(step.bits)) }
 
 pub fn Search.run(self) -> Findings {
+  claim every bits in 1..=32 {
+    result.shared_depths.has(bits) == @goal.holds(@at_shared_depth(bits))
+  }
+
+  claim if result.fit is some(fit) { @is_fit(fit) }
+  claim (result.fit is none) == (result.shared_depths.is_empty() and not @goal.holds(@written))
+  claim terminates
+
   var suspects = List<Input>()
   shared_depths = @shared_depths(edit suspects)
 

@@ -82,6 +82,13 @@ pub proof fn order_is_transitive(low: Rational, middle: Rational, high: Rational
   claim low.is_at_most(high)
 }
 
+pub proof fn scaling_keeps_order(low: Rational, high: Rational, scale: Int) {
+  require low.is_at_most(high), scale >= 0
+  claim low.times(whole(scale)).is_at_most(high.times(whole(scale)))
+
+  ratios_compare(low.top * scale, low.bottom, high.top * scale, high.bottom)
+}
+
 pub proof fn is_its_own_ratio(number: Rational) { claim number == ratio(number.top, number.bottom) }
 
 pub proof fn ratio_is_proportion(top: Int, bottom: Int) {
