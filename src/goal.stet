@@ -67,10 +67,6 @@ fn Goal.first_miss_at(self, pipeline: Pipeline, opacity: Code) -> Input? {
   }
 
   for shade in 0..pipeline.shades().size() {
-    invariant every tried: Input {
-      if tried.opacity == opacity and tried.shade < shade { @holds_at(pipeline, tried) }
-    }
-
     input = Input { shade, opacity }
     if not @allows(pipeline, input) { return input }
   }

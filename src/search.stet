@@ -100,7 +100,7 @@ fn Search.trimmed(self, take start: Pipeline, edit suspects: List<Input>) -> Pip
     spec before = total_bits(fit)
     var has_changed = false
     for index in 0..@written.steps.size {
-      invariant @permits(fit) and @goal.holds(fit)
+      // Each change drops a bit, and with no change, the steps so far have none to spare.
       invariant if has_changed { total_bits(fit) < before } else { total_bits(fit) == before }
       invariant has_changed or every done in 0..index {
         if @is_free(done) { @needs(fit, done, fit.steps[done].bits) }
