@@ -139,3 +139,24 @@ pub fn Search.run(self) -> Findings {
   if @goal.is_met_by(@written, edit suspects) { fits.push(@trimmed(@written, edit suspects)) }
   Findings { shared_depths, fit: fits.min_by(fit => total_bits(fit)) }
 }
+
+// Returns the smallest size that has at least this many bits.
+fn size_for(bits: Bits, sizes: [Bits]) -> Bits? { sizes.filter(size => size >= bits).min() }
+
+// Returns none if a free step has more bits than the largest size.
+fn Search.rounded_up(self, fit: Pipeline, sizes: [Bits]) -> Pipeline? {
+  var sized = copy fit
+  for index, step in fit.steps {
+    if @is_free(index) { sized.steps[index].bits = try size_for(step.bits, sizes) }
+  }
+
+  sized
+}
+
+// Rounds a fit's free steps up to these sizes, or returns none if they won't do. The extra bits can
+// make it miss the goal, so that's checked again.
+pub fn Search.at_sizes(self, fit: Pipeline, sizes: [Bits]) -> Pipeline? {
+  sized = try @rounded_up(fit, sizes)
+  var suspects = List<Input>()
+  if @goal.is_met_by(sized, edit suspects) { sized } else { none }
+}

@@ -79,6 +79,34 @@ test "no depth brings a shade back from opacity 0" {
   expect findings.shared_depths.is_empty() and findings.fit is none
 }
 
+fn sized_depths(description: Str, goal: Goal, sizes: [Bits], kept: [Size] = []) -> List<Bits>? {
+  search = Search { written: syntax.parse(description), goal, kept }
+  fit = search.run().fit else panic("there's no fit to round up")
+  (try search.at_sizes(fit, sizes)).steps.map(step => step.bits)
+}
+
+test "a free step gets the smallest size that holds its fitted depth" {
+  needs_12 = "table srgb\ninverse table srgb"
+  expect sized_depths(needs_12, :lossless, [32, 16, 8, 16, 24]) == [16, 8]
+  expect sized_depths(needs_12, :lossless, [13, 12, 11]) == [12, 8]
+  expect sized_depths(needs_12, :lossless, [8, 11]) is none
+  expect sized_depths(needs_12, :lossless, []) is none
+}
+
+test "a kept step isn't rounded up, and may be deeper than every size" {
+  steps = "input 3 bits\nconvert to 9 bits\nmultiply by 1\nconvert to 3 bits"
+  expect sized_depths(steps, :lossless, [16], kept: [1]) == [16, 9, 3]
+  expect sized_depths(steps, :lossless, [4], kept: [1]) == [4, 9, 3]
+}
+
+test "sizes won't do if rounding up misses the goal" {
+  needs_8 = "convert to 5 bits\nconvert to 8 bits, round down"
+  goal = each(Goal.lossless, within("1/2"))
+  expect sized_depths(needs_8, goal, [10]) is none
+  expect sized_depths(needs_8, goal, [16]) == [16, 8]
+  expect sized_depths(needs_8, goal, [10, 16]) is none
+}
+
 table SampleGoal | tolerance: Str? {
   lossless       | none
   exact          | "0"
