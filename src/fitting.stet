@@ -1,14 +1,15 @@
 // The answer of `fit`, which says what a search found.
 import unicode
 import ./goal { Goal }
-import ./pipeline { Code, Input, Pipeline, max_bits }
+import ./pipeline { Bits, Code, Input, Pipeline, max_bits }
 import ./report
 import ./round_trip
 import ./search { Findings, Search }
 import ./sweep
 import ./wording { in_levels }
 
-pub fn describe(search: Search, findings: Findings) -> Text {
+// `sizes` is empty unless the user asked for the fit to be rounded up.
+pub fn describe(search: Search, findings: Findings, sizes: [Bits]) -> Text {
   as_written = if search.goal.miss(search.written) is some(input) {
     "not met, since {miss_name(search.goal, search.written, input)}"
   } else {
@@ -16,7 +17,7 @@ pub fn describe(search: Search, findings: Findings) -> Text {
   }
 
   depths = wording.runs(findings.shared_depths.map(bits => Code(bits)))
-  outcome = if findings.fit is some(fit) { fitted_depths(search, fit) } else { no_fit(search) }
+  outcome = if findings.fit is some(fit) { found_fit(search, fit, sizes) } else { no_fit(search) }
   """
     Goal: {goal_name(search.goal)}
     As written: {as_written}
@@ -46,12 +47,30 @@ fn miss_name(goal: Goal, pipeline: Pipeline, input: Input) -> Text {
   }
 }
 
-fn fitted_depths(search: Search, fit: Pipeline) -> Text {
-  var rows: List<List<Text>> = [["step", "written", "fitted", "with one bit fewer"]]
+fn found_fit(search: Search, fit: Pipeline, sizes: [Bits]) -> Text {
+  if sizes.is_empty() { return fitted_depths(search, fit) }
+  sized = search.at_sizes(fit, sizes)
+    else return fitted_depths(search, fit) + "No fit found at these sizes.\n"
+
+  fitted_depths(search, fit, sized)
+    + report.worst_error_line(sized, sweep.measure(sized), "Worst error at these sizes")
+}
+
+// Has a `size` column only if it's given the fit at the user's sizes.
+fn fitted_depths(search: Search, fit: Pipeline, sized: Pipeline? = none) -> Text {
+  var headings: List<Text> = ["step", "written", "fitted"]
+  var alignments: List<unicode.Align> = [:left, :right, :right]
+  if sized is not none {
+    headings.push("size")
+    alignments.push(:right)
+  }
+
+  var rows: List<List<Text>> = [headings + ["with one bit fewer"]]
   for index, step in search.written.steps {
     var row: List<Text> = ["{index + 1}. {step.label}", "{step.bits}"]
     bits = fit.steps[index].bits
     row.push(if search.is_free(index) { "{bits}" } else { "kept" })
+    if search.is_free(index) and sized is some(wider) { row.push("{wider.steps[index].bits}") }
     if search.is_free(index) and bits > 1 {
       narrower = fit.with_depth(index, bits - 1)
       input = search.goal.miss(narrower) else panic("a fit has a bit to spare")
@@ -61,7 +80,7 @@ fn fitted_depths(search: Search, fit: Pipeline) -> Text {
     rows.push(row)
   }
 
-  depths = wording.indented(unicode.format_table(rows, [:left, :right, :right, :left]))
+  depths = wording.indented(unicode.format_table(rows, alignments))
   "Fitted depths\n{depths}\n{report.worst_error_line(fit, sweep.measure(fit))}"
 }
 

@@ -7,7 +7,7 @@ import ./bands
 import ./extra_bits { Extra }
 import ./fitting
 import ./goal { Goal, Tolerance }
-import ./pipeline { Code, Pipeline, Span }
+import ./pipeline { Bits, Code, Pipeline, Span, max_bits }
 import ./report
 import ./search { Search }
 import ./syntax
@@ -47,15 +47,19 @@ data AtOpacity {
 }
 
 data Fitting {
-  tolerance: Text?,  // allow an error of up to E levels, in place of a lossless round trip
-  keep: List<Text>,  // leave these steps' depths alone, as in 1,3
-  pipeline: Bool,    // print only the fitted pipeline
+  tolerance: Text?,   // allow an error of up to E levels, in place of a lossless round trip
+  keep: List<Text>,   // leave these steps' depths alone, as in 1,3
+  sizes: List<Text>,  // round each fitted depth up to one of these sizes, as in 8,10,16
+  pipeline: Bool,     // print only the fitted pipeline
 }
 
 Options is cli.Cli { command as "COMMAND" }
 Widening is cli.Cli { extra_bits as "-e --extra-bits N" }
 AtOpacity is cli.Cli { opacity as "-a --opacity N" }
-Fitting is cli.Cli { tolerance as "--within E", keep as "--keep STEPS" }
+
+Fitting is cli.Cli {
+  tolerance as "--within E", keep as "--keep STEPS", sizes as "--sizes BITS"
+}
 
 // The pipeline can't be read, or the command line doesn't suit it.
 type Refusal { message: Text }
@@ -119,6 +123,15 @@ fn chosen_search(pipeline: Pipeline, options: Fitting) -> Search {
   fail Refusal { message: "this isn't a round trip, since {depths}. Set a goal with --within" }
 }
 
+fn listed_size(word: Str) -> Bits {
+  if word.parse_digits(10) is some(number) and Bits.of(number) is some(bits) { return bits }
+  fail Refusal { message: "--sizes takes whole numbers from 1 to {max_bits}, not \"{word}\"" }
+}
+
+fn chosen_sizes(options: Fitting) -> List<Bits> {
+  options.sizes.flat_map(list => list.split(',').map(word => listed_size(word)))
+}
+
 // No input is ever skipped, and 16-bit shades at 16-bit opacities take hours.
 fn warn_if_slow(pipeline: Pipeline) {
   count = pipeline.input_count()
@@ -146,10 +159,13 @@ fn answer(command: Command) -> Text {
     }
     :fit(file, options) => {
       search = chosen_search(read_pipeline(file), options)
+      sizes = chosen_sizes(options)
       warn_if_slow(search.written)
       findings = search.run()
-      if not options.pipeline { return fitting.describe(search, findings) }
-      syntax.write(findings.fit else fail NoFit {})
+      if not options.pipeline { return fitting.describe(search, findings, sizes) }
+      fit = findings.fit else fail NoFit {}
+      if sizes.is_empty() { return syntax.write(fit) }
+      syntax.write(search.at_sizes(fit, sizes) else fail NoFit {})
     }
   }
 }

@@ -408,6 +408,155 @@ test "with no fit, --pipeline prints nothing and exits with 1" with scenarios {
   })
 }
 
+test "--sizes rounds 12 bits up to 16" with scenarios {
+  with_tool(() => {
+    steps = "table srgb\ninverse table srgb\n"
+    expect run_command("fit - --sizes 8,10,16", input: steps) == printed("""
+      Goal: a lossless round trip
+      As written: not met, since shade 1 comes back as 0
+      Shared depths that meet it: 12-32
+
+      Fitted depths
+        step                   written  fitted  size  with one bit fewer
+        1. table srgb                8      12    16  shade 1 comes back as 2
+        2. inverse table srgb        8    kept
+
+      Worst error: 0 levels, from shade 0
+      Worst error at these sizes: 0 levels, from shade 0
+      """)
+  })
+}
+
+test "sizes may be unsorted and repeated, and leave kept steps alone" with scenarios {
+  with_tool(() => {
+    steps = """
+      opacity 4 bits
+      table srgb, 10 bits
+      multiply by opacity, round down
+      over 1% at opacity, round down
+      inverse table srgb, 8 bits
+      convert to 6 bits
+      """
+    expect run_command("fit - --within 1 --keep 4 --sizes 16,10,8,10", input: steps) == printed("""
+      Goal: a worst error of at most 1 level
+      As written: not met, since shade 11 at opacity 14/15 is off by 2.045 levels
+      Shared depths that meet it: 13-32
+
+      Fitted depths
+        step                    written  fitted  size  with one bit fewer
+        1. table srgb                10      10    10  shade 3 at opacity 14/15 is off by 1.234 levels
+        2. multiply by opacity       10      12    16  shade 11 at opacity 14/15 is off by 1.045 levels
+        3. over 1% at opacity        10      13    16  shade 11 at opacity 14/15 is off by 1.045 levels
+        4. inverse table srgb         8    kept
+        5. convert to 6 bits          6    kept
+
+      Worst error: 0.976 levels (exactly 83/85), from shade 8 at opacity 15/15
+      Worst error at these sizes: 0.976 levels (exactly 83/85), from shade 8 at opacity 15/15
+      """)
+  })
+}
+
+test "the worst error is measured again at the sizes" with scenarios {
+  with_tool(() => {
+    steps = "table gamma 2.2\ntable gamma 1/2.2\n"
+    expect run_command("fit - --within 2 --sizes 1,32", input: steps) == printed("""
+      Goal: a worst error of at most 2 levels
+      As written: not met, since shade 14 is off by 14 levels
+      Shared depths that meet it: 14-32
+
+      Fitted depths
+        step                  written  fitted  size  with one bit fewer
+        1. table gamma 2.2          8      14    32  shade 3 is off by 3 levels
+        2. table gamma 1/2.2        8    kept
+
+      Worst error: 2 levels, from shade 2
+      Worst error at these sizes: 0 levels, from shade 0
+      """)
+  })
+}
+
+test "--pipeline prints the fit at the sizes of all the lists" with scenarios {
+  with_tool(() => {
+    steps = """
+      input 5 bits
+      opacity 3 bits, from 1 to 7
+      table 0 16 64 144 255 of 255, round even, 12 bits
+      multiply by opacity
+      convert to 6 bits, round down
+      divide by opacity
+      inverse table 0 16 64 144 255 of 255, 5 bits
+      """
+    sized = run_command("fit - --keep 1 --sizes 16,32 --sizes 8 --pipeline", input: steps)
+    expect sized == printed("""
+      input 5 bits
+      opacity 3 bits, from 1 to 7
+      table 0 16 64 144 255 of 255, 12 bits, round even
+      multiply by opacity, 16 bits, round nearest
+      convert to 16 bits, round down
+      divide by opacity, 8 bits, round nearest
+      inverse table 0 16 64 144 255 of 255, 5 bits, round nearest
+      """)
+    expect run_command("report -", input: sized.stdout).stdout.contains("Round trip: lossless\n")
+  })
+}
+
+test "sizes won't do if a step needs more than the largest" with scenarios {
+  with_tool(() => {
+    steps = "table gamma 2.2\ntable gamma 1/2.2\n"
+    expect run_command("fit - --sizes 8,10,16", input: steps) == printed("""
+      Goal: a lossless round trip
+      As written: not met, since shade 1 comes back as 0
+      Shared depths that meet it: 17-32
+
+      Fitted depths
+        step                  written  fitted  with one bit fewer
+        1. table gamma 2.2          8      17  shade 1 comes back as 0
+        2. table gamma 1/2.2        8    kept
+
+      Worst error: 0 levels, from shade 0
+      No fit found at these sizes.
+      """)
+    expect run_command("fit - --sizes 8,10,16 --pipeline", input: steps)
+      == CommandResult { exit_code: 1, stderr: "pixel-lab: no fit found\n" }
+  })
+}
+
+test "sizes won't do if the extra bits miss the goal" with scenarios {
+  with_tool(() => {
+    steps = "convert to 5 bits\nconvert to 8 bits, round down\n"
+    plain = run_command("fit -", input: steps).stdout
+    expect run_command("fit - --sizes 10", input: steps)
+      == printed("{plain}No fit found at these sizes.")
+    expect run_command("fit - --sizes 10 --pipeline", input: steps)
+      == CommandResult { exit_code: 1, stderr: "pixel-lab: no fit found\n" }
+  })
+}
+
+test "with no fit to begin with, sizes aren't mentioned" with scenarios {
+  with_tool(() => {
+    steps = "multiply by opacity\ndivide by opacity\n"
+    expect run_command("fit - --sizes 8,16,32", input: steps) == printed("""
+      Goal: a lossless round trip
+      As written: not met, since shade 1 at opacity 0/255 comes back as 0
+      Shared depths that meet it: none
+
+      No fit found. At 32 bits, shade 1 at opacity 0/255 comes back as 0.
+      It would change even with exact arithmetic.
+      """)
+    expect run_command("fit - --sizes 8,16,32 --pipeline", input: steps)
+      == CommandResult { exit_code: 1, stderr: "pixel-lab: no fit found\n" }
+  })
+}
+
+test "a size has to be a whole number from 1 to 32" with scenarios {
+  with_tool(() => {
+    bad = each("33", "0", "-1", "+8", "8.0", "ten", "99999999999999999999", "")
+    list = each("8,{bad}", "{bad},8", "{bad}", "16 --sizes={bad}")
+    expect run_command("fit - --sizes={list}", input: "table srgb\ninverse table srgb\n")
+      == refused("--sizes takes whole numbers from 1 to 32, not \"{bad}\"")
+  })
+}
+
 test "a fit that can't be searched for is refused" with scenarios {
   with_tool(() => {
     for bad in ["-1", "1/0", "half", "50%", ""] {
@@ -466,6 +615,7 @@ test "help is printed as an answer, and a wrong option as a mistake" with scenar
         -h, --help
       """)
     expect run_command("--help").stdout.contains("\n  fit FILE ")
+    expect run_command("fit --help").stdout.contains("\n  --sizes BITS  round each fitted depth up")
     expect run_command("report --hlep")
       == refused("unknown option --hlep. Did you mean --help? (see --help)")
   })
