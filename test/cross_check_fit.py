@@ -9,7 +9,7 @@ from fractions import Fraction as F
 import expected
 from model import OPERATIONS, ROUNDING, Pipeline, Search
 
-draw = random.Random(1)
+draw, draw_sizes = random.Random(1), random.Random(2)
 
 
 def run(text, *args):
@@ -31,11 +31,20 @@ def check(p, within, kept):
     if not search.free:
         compare(p, args, 2, [])
         return
-    compare(p, args, 0, expected.fit(search))
-    if not search.fit:
+    check_answers(search, args, [])
+    for _ in range(3):
+        sizes = [draw_sizes.randint(1, draw_sizes.choice([8, 32])) for _ in range(draw_sizes.randint(1, 4))]
+        check_answers(search, args + ["--sizes", ",".join(map(str, sizes))], sizes)
+
+
+def check_answers(search, args, sizes):
+    p, within = search.written, search.within
+    compare(p, args, 0, expected.fit(search, sizes))
+    depths = search.rounded_up(sizes) if sizes else search.fit
+    if not depths:
         compare(p, args + ["--pipeline"], 1, [])
         return
-    fitted = compare(p, args + ["--pipeline"], 0, expected.written_out(search.at(search.fit)))
+    fitted = compare(p, args + ["--pipeline"], 0, expected.written_out(search.at(depths)))
     report = run(fitted, "report", "-").stdout
     levels, exactly = re.search(r"Worst error: (\S+) levels?(?: \(exactly (\S+)\))?", report).groups()
     assert F(exactly or levels) <= F(within) if within else "Round trip: lossless" in report, report

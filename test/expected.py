@@ -210,7 +210,7 @@ def miss(search, depths):
     return f"{case_name(p, case)} is off by {counted(p.error(case), 'level')}"
 
 
-def fit(search):
+def fit(search, sizes):
     within = search.within
     yield "Goal: " + (f"a worst error of at most {within} level{'s' * (within != '1')}" if within
                       else "a lossless round trip")
@@ -223,12 +223,18 @@ def fit(search):
         if not within and exact[-1] != exact[0]:
             yield "It would change even with exact arithmetic."
         return
+    sized = search.rounded_up(sizes) if sizes else None
     yield "Fitted depths"
-    yield "step written fitted with one bit fewer"
+    yield f"step written fitted {'size ' * bool(sized)}with one bit fewer"
     for i, (step, bits) in enumerate(zip(search.written.steps, search.fit)):
         fewer = miss(search, search.changed(search.fit, [i], bits - 1)) if i in search.free and bits > 1 else ""
-        yield f"{i + 1}. {label(step)} {step.bits} {bits if i in search.free else 'kept'} {fewer}"
+        size = f"{sized[i]} " if sized and i in search.free else ""
+        yield f"{i + 1}. {label(step)} {step.bits} {bits if i in search.free else 'kept'} {size}{fewer}"
     yield next(worst_error(search.at(search.fit)))
+    if sized:
+        yield next(worst_error(search.at(sized))).replace("Worst error:", "Worst error at these sizes:")
+    elif sizes:
+        yield "No fit found at these sizes."
 
 
 def written_out(p):

@@ -18,6 +18,9 @@ grep -q '^Round trip: lossless' out
 grep -q 'trying 1,114,112 inputs will take a while' err
 grep -q '^multiply by opacity, 32 bits, round nearest$' out
 
+"$PROGRAM" fit deep --sizes 8,16,32 > out 2> err
+grep -q '^Worst error at these sizes: 0 levels' out
+
 "$PROGRAM" shades deep --opacity 1 > out
 grep -q '^Surviving shades at opacity 1/65535: 65536 of 65536$' out
 [ "$(wc -l < out)" -eq 65538 ]

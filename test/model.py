@@ -174,3 +174,11 @@ class Search:
         for i in self.free:
             depths = next(filter(self.meets, (self.changed(depths, [i], bits) for bits in range(1, 33))))
         return depths if depths == start else self.trim(depths)
+
+    def rounded_up(self, sizes):
+        """Returns the fit's depths at these sizes, or None if they won't do."""
+        if not self.fit or any(self.fit[i] > max(sizes) for i in self.free):
+            return None
+        depths = tuple(next(size for size in range(bits, 33) if size in sizes) if i in self.free else bits
+                       for i, bits in enumerate(self.fit))
+        return depths if self.meets(depths) else None
