@@ -140,11 +140,31 @@ pub fn Search.run(self) -> Findings {
   Findings { shared_depths, fit: fits.min_by(fit => total_bits(fit)) }
 }
 
+// Whether each free step has the smallest of the sizes that are at least its depth in the fit.
+spec fn Search.is_rounded_up(self, sized: Pipeline, fit: Pipeline, sizes: [Bits]) -> Bool {
+  sized.steps.size == fit.steps.size and every index, step in fit.steps {
+    if not @kept.has(index) and index < @written.steps.size - 1 {
+      bits = sized.steps[index].bits
+      sizes.has(bits)
+        and bits >= step.bits
+        and every size in sizes { not (step.bits <= size < bits) }
+    }
+  }
+}
+
 // Returns the smallest size that has at least this many bits.
 fn size_for(bits: Bits, sizes: [Bits]) -> Bits? { sizes.filter(size => size >= bits).min() }
 
 // Returns none if a free step has more bits than the largest size.
 fn Search.rounded_up(self, fit: Pipeline, sizes: [Bits]) -> Pipeline? {
+  claim if @permits(fit) and result is some(sized) {
+    @permits(sized) and @is_rounded_up(sized, fit, sizes)
+  }
+
+  claim (result is none) == any index, step in fit.steps {
+    @is_free(index) and every size in sizes { size < step.bits }
+  }
+
   var sized = copy fit
   for index, step in fit.steps {
     if @is_free(index) { sized.steps[index].bits = try size_for(step.bits, sizes) }
@@ -156,6 +176,14 @@ fn Search.rounded_up(self, fit: Pipeline, sizes: [Bits]) -> Pipeline? {
 // Rounds a fit's free steps up to these sizes, or returns none if they won't do. The extra bits can
 // make it miss the goal, so that's checked again.
 pub fn Search.at_sizes(self, fit: Pipeline, sizes: [Bits]) -> Pipeline? {
+  claim if result is some(sized) { @goal.holds(sized) }
+  claim if @permits(fit) and result is some(sized) {
+    @permits(sized) and @is_rounded_up(sized, fit, sizes)
+  }
+
+  // Sizes that would do are never turned down.
+  claim if @rounded_up(fit, sizes) is some(sized) and @goal.holds(sized) { result == sized }
+
   sized = try @rounded_up(fit, sizes)
   var suspects = List<Input>()
   if @goal.is_met_by(sized, edit suspects) { sized } else { none }
