@@ -500,6 +500,37 @@ test "--pipeline prints the fit at the sizes of all the lists" with scenarios {
   })
 }
 
+test "sizes are searched again if rounding up misses the goal" with scenarios {
+  with_tool(() => {
+    steps = "multiply by 0.5, 16 bits\ndivide by 0.5, 10 bits, round up\nconvert to 8 bits\n"
+    expect run_command("fit - --sizes 8,10,16", input: steps) == printed("""
+      Goal: a lossless round trip
+      As written: met
+      Shared depths that meet it: 9-32
+
+      Fitted depths
+        step                  written  fitted  size  with one bit fewer
+        1. multiply by 0.5         16       9    10  shade 1 comes back as 2
+        2. divide by 0.5           10       8    10  shade 1 comes back as 2
+        3. convert to 8 bits        8    kept
+
+      Worst error: 0 levels, from shade 0
+      Worst error at these sizes: 0 levels, from shade 0
+      """)
+  })
+}
+
+test "--pipeline prints what the search at the sizes found" with scenarios {
+  with_tool(() => {
+    steps = "multiply by 0.7\nconvert to 5 bits\n"
+    expect run_command("fit - --within 0.5 --sizes 16,8,10 --pipeline", input: steps) == printed("""
+      input 8 bits
+      multiply by 0.7, 10 bits, round nearest
+      convert to 5 bits, round nearest
+      """)
+  })
+}
+
 test "sizes won't do if a step needs more than the largest" with scenarios {
   with_tool(() => {
     steps = "table gamma 2.2\ntable gamma 1/2.2\n"
