@@ -43,6 +43,11 @@ spec fn Search.is_fit(self, pipeline: Pipeline) -> Bool {
   }
 }
 
+// Whether every free step has one of the sizes.
+fn Search.has_sizes(self, pipeline: Pipeline, sizes: [Bits]) -> Bool {
+  every index, step in pipeline.steps { not @is_free(index) or sizes.has(step.bits) }
+}
+
 pub fn Search.at_shared_depth(self, bits: Bits) -> Pipeline {
   claim @permits(result)
   claim every index, step in result.steps {
@@ -183,6 +188,11 @@ pub fn Search.at_sizes(self, fit: Pipeline, sizes: [Bits]) -> Pipeline? {
 
   // Sizes that would do are never turned down.
   claim if @rounded_up(fit, sizes) is some(sized) and @goal.holds(sized) { result == sized }
+  claim every size in sizes {
+    if @goal.holds(@at_shared_depth(size)) { result is not none }
+  }
+
+  claim if @goal.holds(@written) and @has_sizes(@written, sizes) { result is not none }
 
   sized = try @rounded_up(fit, sizes)
   var suspects = List<Input>()

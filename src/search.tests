@@ -115,17 +115,23 @@ table SampleGoal | tolerance: Str? {
   loose          | "2.5"
 }
 
-test "a report agrees with a fit, and with the depths that were ruled out" (
-  sample: Sample,
-  wanted: SampleGoal,
-  kept_step: u8?,
-) {
+fn sample_search(sample: Sample, wanted: SampleGoal, kept_step: u8?) -> Search {
   var written = sample.pipeline()
   last = written.steps.size - 1
   goal = if wanted.tolerance is some(tolerance) { within(tolerance) } else { Goal.lossless }
   if goal is :lossless { written.steps[last].bits = written.input_bits }
   kept: List<Size> = if kept_step is some(number) { [Int(number) % (last + 1)] } else { [] }
-  search = Search { written, goal, kept }
+  Search { written, goal, kept }
+}
+
+test "a report agrees with a fit, and with the depths that were ruled out" (
+  sample: Sample,
+  wanted: SampleGoal,
+  kept_step: u8?,
+) {
+  search = sample_search(sample, wanted, kept_step)
+  Search { written, goal, kept } = search
+  last = written.steps.size - 1
   findings = search.run()
   for bits in 1..=32 {
     expect findings.shared_depths.has(bits) == (goal.miss(search.at_shared_depth(bits)) is none)
@@ -140,6 +146,26 @@ test "a report agrees with a fit, and with the depths that were ruled out" (
       expect step == written.steps[index]
     } else {
       for bits in 1..step.bits { expect goal.miss(fit.with_depth(index, bits)) is not none }
+    }
+  }
+}
+
+test "sizes that work are never turned down, and a report agrees with what's offered" (
+  sample: Sample,
+  wanted: SampleGoal,
+  kept_step: u8?,
+) {
+  search = sample_search(sample, wanted, kept_step)
+  Search { written, goal, .. } = search
+  fit = search.run().fit else return
+  var lists: List<List<Bits>> = [written.steps.map(step => step.bits)]
+  for size in 1..=8 { lists.push([size + 2, size]) }
+  for sizes in lists {
+    if search.at_sizes(fit, sizes) is some(sized) {
+      expect goal.miss(sized) is none and search.has_sizes(sized, sizes)
+    } else {
+      expect sizes.all(size => goal.miss(search.at_shared_depth(size)) is not none)
+      expect goal.miss(written) is not none or not search.has_sizes(written, sizes)
     }
   }
 }

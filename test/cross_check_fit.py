@@ -32,15 +32,16 @@ def check(p, within, kept):
         compare(p, args, 2, [])
         return
     check_answers(search, args, [])
-    for _ in range(3):
-        sizes = [draw_sizes.randint(1, draw_sizes.choice([8, 32])) for _ in range(draw_sizes.randint(1, 4))]
+    lists = [[draw_sizes.randint(1, draw_sizes.choice([8, 32])) for _ in range(draw_sizes.randint(1, 4))]
+             for _ in range(3)]
+    for sizes in lists + [search.own]:
         check_answers(search, args + ["--sizes", ",".join(map(str, sizes))], sizes)
 
 
 def check_answers(search, args, sizes):
     p, within = search.written, search.within
     compare(p, args, 0, expected.fit(search, sizes))
-    depths = search.rounded_up(sizes) if sizes else search.fit
+    depths = search.at_sizes(sizes) if sizes else search.fit
     if not depths:
         compare(p, args + ["--pipeline"], 1, [])
         return

@@ -223,7 +223,7 @@ def fit(search, sizes):
         if not within and exact[-1] != exact[0]:
             yield "It would change even with exact arithmetic."
         return
-    sized = search.rounded_up(sizes) if sizes else None
+    sized = search.at_sizes(sizes) if sizes else None
     yield "Fitted depths"
     yield f"step written fitted {'size ' * bool(sized)}with one bit fewer"
     for i, (step, bits) in enumerate(zip(search.written.steps, search.fit)):

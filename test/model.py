@@ -151,8 +151,7 @@ class Search:
         self.own = tuple(step.bits for step in written.steps)
         self.at = cache(written.with_depths)
         self.shared = [bits for bits in range(1, 33) if self.meets(self.sharing(bits))]
-        starts = [self.sharing(bits) for bits in self.shared[:1]] + [self.own] * self.meets(self.own)
-        self.fit = min(map(self.trim, starts), key=sum, default=None)
+        self.fit = self.best(range(1, 33))
 
     def changed(self, depths, indexes, bits):
         return tuple(bits if i in indexes else old for i, old in enumerate(depths))
@@ -169,11 +168,18 @@ class Search:
     def meets(self, depths):
         return self.miss(depths) is None
 
-    def trim(self, start):
+    def trim(self, start, sizes):
         depths = start
         for i in self.free:
-            depths = next(filter(self.meets, (self.changed(depths, [i], bits) for bits in range(1, 33))))
-        return depths if depths == start else self.trim(depths)
+            depths = next(filter(self.meets, (self.changed(depths, [i], bits) for bits in sorted(sizes))))
+        return depths if depths == start else self.trim(depths, sizes)
+
+    def best(self, sizes):
+        """Searches with only these depths for the free steps, and returns None if there's no start."""
+        starts = [self.sharing(bits) for bits in self.shared if bits in sizes][:1]
+        if self.meets(self.own) and all(self.own[i] in sizes for i in self.free):
+            starts.append(self.own)
+        return min((self.trim(start, sizes) for start in starts), key=sum, default=None)
 
     def rounded_up(self, sizes):
         """Returns the fit's depths at these sizes, or None if they won't do."""
@@ -182,3 +188,6 @@ class Search:
         depths = tuple(next(size for size in range(bits, 33) if size in sizes) if i in self.free else bits
                        for i, bits in enumerate(self.fit))
         return depths if self.meets(depths) else None
+
+    def at_sizes(self, sizes):
+        return self.rounded_up(sizes) or self.best(sizes)
