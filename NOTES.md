@@ -1,10 +1,7 @@
 # Notes
 
 ## Open questions
-- Should `fit --sizes` try larger sizes when the rounded-up depths miss the goal? More bits can be
-  worse: `convert to 5 bits` and then `convert to 8 bits, round down` is fitted at 8 bits, and is lossy
-  at 10, though lossless at 16. The ticket only asks for rounding up, and rule 10 forbids offering 10,
-  so for now `--sizes 10,16` says "No fit found at these sizes."
+None.
 
 ## Rules that must always hold
 1. The worst error that I'm shown is the true maximum: no shade and opacity does worse.
@@ -18,12 +15,13 @@
    is rounded, in either order and from any input depth.
 9. Whenever what I asked for can't be written to a full disk, the exit code is 3.
 10. A fit really meets my goal, at every tested shade and opacity, and a report on the printed
-    pipeline agrees. That goes for a fit that's rounded up to my sizes too.
-11. No free step of a fit can alone be given any smaller depth and still meet the goal. That's before
-    any rounding up to my sizes.
+    pipeline agrees. That goes for a fit at my sizes too.
+11. No free step of a fit can alone be given any smaller depth and still meet the goal. That's the
+    `fitted` column, and not the fit at my sizes.
 12. A shared depth is listed exactly when it meets the goal.
 13. In a pipeline printed with `--sizes`, every free step has one of my sizes, and every kept step has
     the depth that it has in my file.
+14. My sizes are never turned down if one works as a shared depth, or if my file already works at them.
 
 ## Other rules
 The owner has decided these:
@@ -46,9 +44,11 @@ The owner has decided these:
   table's entries and no comments. A `convert` names its new depth.
 - `fit` refuses a bad E or step number, a pipeline with no free step, and the lossless goal on a
   pipeline that isn't a round trip. A step that `--keep` repeats, or the last step, is harmless.
-- `fit --sizes` gives each free step of the fit the smallest listed size that's at least its depth.
-  The `size` column is blank for a kept step, and "with one bit fewer" is about the fitted depths.
-- If the sizes won't do, there's no `size` column. With no fit to begin with, sizes aren't mentioned.
+- `fit --sizes` searches again at the sizes only if rounding the fit up won't do, even where that
+  search would find fewer bits.
+- The `size` column is blank for a kept step, and "with one bit fewer" is about the fitted depths.
+- With no fit at the sizes, there's no `size` column. With no fit to begin with, sizes aren't
+  mentioned.
 - Sizes may be in any order, repeated, or in several `--sizes` lists. An entry that's empty, or isn't
   a whole number from 1 to 32, is refused.
 

@@ -8,7 +8,7 @@ import ./search { Findings, Search }
 import ./sweep
 import ./wording { in_levels }
 
-// `sizes` is empty unless the user asked for the fit to be rounded up.
+// `sizes` is empty unless the user listed some.
 pub fn describe(search: Search, findings: Findings, sizes: [Bits]) -> Text {
   as_written = if search.goal.miss(search.written) is some(input) {
     "not met, since {miss_name(search.goal, search.written, input)}"
@@ -70,7 +70,7 @@ fn fitted_depths(search: Search, fit: Pipeline, sized: Pipeline? = none) -> Text
     var row: List<Text> = ["{index + 1}. {step.label}", "{step.bits}"]
     bits = fit.steps[index].bits
     row.push(if search.is_free(index) { "{bits}" } else { "kept" })
-    if search.is_free(index) and sized is some(wider) { row.push("{wider.steps[index].bits}") }
+    if search.is_free(index) and sized is some(offered) { row.push("{offered.steps[index].bits}") }
     if search.is_free(index) and bits > 1 {
       narrower = fit.with_depth(index, bits - 1)
       input = search.goal.miss(narrower) else panic("a fit has a bit to spare")

@@ -49,7 +49,7 @@ data AtOpacity {
 data Fitting {
   tolerance: Text?,   // allow an error of up to E levels, in place of a lossless round trip
   keep: List<Text>,   // leave these steps' depths alone, as in 1,3
-  sizes: List<Text>,  // round each fitted depth up to one of these sizes, as in 8,10,16
+  sizes: List<Text>,  // give each free step one of these sizes, as in 8,10,16
   pipeline: Bool,     // print only the fitted pipeline
 }
 

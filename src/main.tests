@@ -646,7 +646,7 @@ test "help is printed as an answer, and a wrong option as a mistake" with scenar
         -h, --help
       """)
     expect run_command("--help").stdout.contains("\n  fit FILE ")
-    expect run_command("fit --help").stdout.contains("\n  --sizes BITS  round each fitted depth up")
+    expect run_command("fit --help").stdout.contains("\n  --sizes BITS  give each free step one of")
     expect run_command("report --hlep")
       == refused("unknown option --hlep. Did you mean --help? (see --help)")
   })

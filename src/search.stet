@@ -8,6 +8,16 @@ pub data Search { written: Pipeline, goal: Goal, kept: List<Size> }
 
 pub data Findings { shared_depths: List<Bits>, fit: Pipeline? }
 
+// The depths that a search may give to free steps.
+type Choice = any_depth | sizes([Bits])
+
+fn Choice.has(self, bits: Bits) -> Bool {
+  match self {
+    :any_depth => true
+    :sizes(sizes) => sizes.has(bits)
+  }
+}
+
 // Whether the step's depth may change. The last step's never does, since it's the output's.
 pub fn Search.is_free(self, index: Int) -> Bool {
   0 <= index < @written.steps.size - 1 and not @kept.has(index)
@@ -29,23 +39,24 @@ spec fn Search.permits(self, pipeline: Pipeline) -> Bool {
     }
 }
 
-// Whether this step misses the goal at every depth below `bits`, with the others as they stand.
-spec fn Search.needs(self, pipeline: Pipeline, index: Int, bits: Bits) -> Bool {
-  0 <= index < pipeline.steps.size
-    and every fewer in 1..bits { not @goal.holds(pipeline.with_depth(index, fewer)) }
+// Whether every free step has a depth that may be chosen.
+fn Search.keeps_to(self, pipeline: Pipeline, choice: Choice) -> Bool {
+  every index, step in pipeline.steps { not @is_free(index) or choice.has(step.bits) }
 }
 
-spec fn Search.is_fit(self, pipeline: Pipeline) -> Bool {
-  @permits(pipeline) and @goal.holds(pipeline) and every index, step in pipeline.steps {
-    if not @kept.has(index) and index != pipeline.steps.size - 1 {
-      @needs(pipeline, index, step.bits)
-    }
+// Whether this step misses the goal at every choice below `bits`, with the others as they stand.
+spec fn Search.needs(self, pipeline: Pipeline, index: Int, bits: Bits, choice: Choice) -> Bool {
+  0 <= index < pipeline.steps.size and every fewer in 1..bits {
+    if choice.has(fewer) { not @goal.holds(pipeline.with_depth(index, fewer)) }
   }
 }
 
-// Whether every free step has one of the sizes.
-fn Search.has_sizes(self, pipeline: Pipeline, sizes: [Bits]) -> Bool {
-  every index, step in pipeline.steps { not @is_free(index) or sizes.has(step.bits) }
+spec fn Search.is_fit(self, pipeline: Pipeline, choice: Choice) -> Bool {
+  @permits(pipeline) and @goal.holds(pipeline) and every index, step in pipeline.steps {
+    if not @kept.has(index) and index != pipeline.steps.size - 1 {
+      choice.has(step.bits) and @needs(pipeline, index, step.bits, choice)
+    }
+  }
 }
 
 pub fn Search.at_shared_depth(self, bits: Bits) -> Pipeline {
@@ -62,12 +73,16 @@ pub fn Search.at_shared_depth(self, bits: Bits) -> Pipeline {
   shared
 }
 
-fn Search.shared_depths(self, edit suspects: List<Input>) -> List<Bits> {
-  claim every bits in 1..=32 { result.has(bits) == @goal.holds(@at_shared_depth(bits)) }
+fn Search.shared_depths(self, choice: Choice, edit suspects: List<Input>) -> List<Bits> {
+  claim every bits in 1..=32 {
+    result.has(bits) == (choice.has(bits) and @goal.holds(@at_shared_depth(bits)))
+  }
 
   var depths = List<Bits>()
   for bits in 1..max_bits + 1 {
-    if @goal.is_met_by(@at_shared_depth(bits), edit suspects) { depths.push(bits) }
+    if choice.has(bits) and @goal.is_met_by(@at_shared_depth(bits), edit suspects) {
+      depths.push(bits)
+    }
   }
 
   depths
@@ -78,28 +93,38 @@ fn Search.smaller_depth(
   self,
   pipeline: Pipeline,
   index: Size,
+  choice: Choice,
   edit suspects: List<Input>,
 ) -> Bits? {
   require index < pipeline.steps.size
-  claim @needs(pipeline, index, result else pipeline.steps[index].bits)
+  claim @needs(pipeline, index, result else pipeline.steps[index].bits, choice)
   claim if result is some(bits) {
-    bits < pipeline.steps[index].bits and @goal.holds(pipeline.with_depth(index, bits))
+    bits < pipeline.steps[index].bits
+      and choice.has(bits)
+      and @goal.holds(pipeline.with_depth(index, bits))
   }
 
   for bits in 1..pipeline.steps[index].bits {
-    if @goal.is_met_by(pipeline.with_depth(index, bits), edit suspects) { return bits }
+    if choice.has(bits) and @goal.is_met_by(pipeline.with_depth(index, bits), edit suspects) {
+      return bits
+    }
   }
 
   none
 }
 
-fn Search.trimmed(self, take start: Pipeline, edit suspects: List<Input>) -> Pipeline {
-  proved require @permits(start), @goal.holds(start)
-  claim @is_fit(result)
+fn Search.trimmed(
+  self,
+  take start: Pipeline,
+  choice: Choice,
+  edit suspects: List<Input>,
+) -> Pipeline {
+  proved require @permits(start), @keeps_to(start, choice), @goal.holds(start)
+  claim @is_fit(result, choice)
 
   var fit = start
   loop {
-    invariant @permits(fit) and @goal.holds(fit)
+    invariant @permits(fit) and @keeps_to(fit, choice) and @goal.holds(fit)
     decreases total_bits(fit)
 
     spec before = total_bits(fit)
@@ -108,10 +133,10 @@ fn Search.trimmed(self, take start: Pipeline, edit suspects: List<Input>) -> Pip
       // Each change drops a bit, and with no change, the steps so far have none to spare.
       invariant if has_changed { total_bits(fit) < before } else { total_bits(fit) == before }
       invariant has_changed or every done in 0..index {
-        if @is_free(done) { @needs(fit, done, fit.steps[done].bits) }
+        if @is_free(done) { @needs(fit, done, fit.steps[done].bits, choice) }
       }
 
-      if @is_free(index) and @smaller_depth(fit, index, edit suspects) is some(bits) {
+      if @is_free(index) and @smaller_depth(fit, index, choice, edit suspects) is some(bits) {
         fit = fit.with_depth(index, bits)
         has_changed = true
       }
@@ -123,26 +148,48 @@ fn Search.trimmed(self, take start: Pipeline, edit suspects: List<Input>) -> Pip
 
 fn total_bits(pipeline: Pipeline) -> Int { pipeline.steps.sum(step => Int(step.bits)) }
 
+fn Search.among(self, choice: Choice) -> Findings {
+  claim every bits in 1..=32 {
+    result.shared_depths.has(bits) == (choice.has(bits) and @goal.holds(@at_shared_depth(bits)))
+  }
+
+  claim if result.fit is some(fit) { @is_fit(fit, choice) }
+  claim (result.fit is none)
+    == (result.shared_depths.is_empty()
+      and not (@keeps_to(@written, choice) and @goal.holds(@written)))
+
+  var suspects = List<Input>()
+  shared_depths = @shared_depths(choice, edit suspects)
+
+  // The shared depth comes first, so that it wins a tie.
+  var fits = List<Pipeline>()
+  if shared_depths.first() is some(bits) {
+    fits.push(@trimmed(@at_shared_depth(bits), choice, edit suspects))
+  }
+
+  if @keeps_to(@written, choice) and @goal.is_met_by(@written, edit suspects) {
+    fits.push(@trimmed(@written, choice, edit suspects))
+  }
+
+  Findings { shared_depths, fit: fits.min_by(fit => total_bits(fit)) }
+}
+
 pub fn Search.run(self) -> Findings {
   claim every bits in 1..=32 {
     result.shared_depths.has(bits) == @goal.holds(@at_shared_depth(bits))
   }
 
-  claim if result.fit is some(fit) { @is_fit(fit) }
+  claim if result.fit is some(fit) { @is_fit(fit, :any_depth) }
   claim (result.fit is none) == (result.shared_depths.is_empty() and not @goal.holds(@written))
   claim terminates
 
-  var suspects = List<Input>()
-  shared_depths = @shared_depths(edit suspects)
+  @among(:any_depth)
+}
 
-  // The shared depth comes first, so that it wins a tie.
-  var fits = List<Pipeline>()
-  if shared_depths.first() is some(bits) {
-    fits.push(@trimmed(@at_shared_depth(bits), edit suspects))
+spec fn Search.has_sizes(self, pipeline: Pipeline, sizes: [Bits]) -> Bool {
+  every index, step in pipeline.steps {
+    sizes.has(step.bits) or @kept.has(index) or index == pipeline.steps.size - 1
   }
-
-  if @goal.is_met_by(@written, edit suspects) { fits.push(@trimmed(@written, edit suspects)) }
-  Findings { shared_depths, fit: fits.min_by(fit => total_bits(fit)) }
 }
 
 // Whether each free step has the smallest of the sizes that are at least its depth in the fit.
@@ -178,23 +225,30 @@ fn Search.rounded_up(self, fit: Pipeline, sizes: [Bits]) -> Pipeline? {
   sized
 }
 
-// Rounds a fit's free steps up to these sizes, or returns none if they won't do. The extra bits can
-// make it miss the goal, so that's checked again.
+// Rounds a fit's free steps up to these sizes. The extra bits can make it miss the goal, so that's
+// checked again. If rounding up won't do, it searches again with only these sizes.
 pub fn Search.at_sizes(self, fit: Pipeline, sizes: [Bits]) -> Pipeline? {
   claim if result is some(sized) { @goal.holds(sized) }
-  claim if @permits(fit) and result is some(sized) {
-    @permits(sized) and @is_rounded_up(sized, fit, sizes)
+  claim if @permits(fit) and result is some(sized) { @permits(sized) and @has_sizes(sized, sizes) }
+
+  claim if @rounded_up(fit, sizes) is some(sized) and @goal.holds(sized) {
+    result == sized
+  } else {
+    if result is some(sized) { @is_fit(sized, :sizes(sizes)) }
   }
 
-  // Sizes that would do are never turned down.
-  claim if @rounded_up(fit, sizes) is some(sized) and @goal.holds(sized) { result == sized }
+  // Sizes aren't turned down if one works as a shared depth, or the file already works at them.
   claim every size in sizes {
     if @goal.holds(@at_shared_depth(size)) { result is not none }
   }
 
   claim if @goal.holds(@written) and @has_sizes(@written, sizes) { result is not none }
+  claim terminates
 
-  sized = try @rounded_up(fit, sizes)
   var suspects = List<Input>()
-  if @goal.is_met_by(sized, edit suspects) { sized } else { none }
+  if @rounded_up(fit, sizes) is some(sized) and @goal.is_met_by(sized, edit suspects) {
+    return sized
+  }
+
+  @among(:sizes(sizes)).fit
 }

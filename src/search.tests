@@ -45,7 +45,7 @@ test "on a tie, the fit is the one from the shared depth" {
   search = Search { written: syntax.parse(steps), goal: within("0.75"), kept: [] }
   var suspects = List<Input>()
   expect search.goal.miss(search.written) is none
-  expect search.trimmed(search.written, edit suspects) == search.written
+  expect search.trimmed(search.written, :any_depth, edit suspects) == search.written
   expect search.run().depths() == [3, 4, 4, 2]
 }
 
@@ -99,12 +99,63 @@ test "a kept step isn't rounded up, and may be deeper than every size" {
   expect sized_depths(steps, :lossless, [4], kept: [1]) == [4, 9, 3]
 }
 
-test "sizes won't do if rounding up misses the goal" {
+test "if rounding up misses the goal, another size may still meet it" {
   needs_8 = "convert to 5 bits\nconvert to 8 bits, round down"
   goal = each(Goal.lossless, within("1/2"))
   expect sized_depths(needs_8, goal, [10]) is none
   expect sized_depths(needs_8, goal, [16]) == [16, 8]
-  expect sized_depths(needs_8, goal, [10, 16]) is none
+  expect sized_depths(needs_8, goal, [10, 16]) == [16, 8]
+}
+
+test "a shared size is trimmed to the other sizes, even below a fitted depth" {
+  steps = "input 3 bits\nconvert to 3 bits, round even\nmultiply by 0.5, round even\nconvert to 3 bits, round down"
+  expect findings_on(steps, within("0.75")).depths() == [3, 3, 3]
+  expect sized_depths(steps, within("0.75"), [6, 4, 2]) == [2, 6, 3]
+}
+
+test "the file's own depths are a start only if every free step has one of the sizes" {
+  steps = """
+    input 3 bits
+    convert to 7 bits, round even
+    divide by 70%, 4 bits, round down
+    table 1 7 2 5 of 8, 3 bits, round down
+    """
+  expect sized_depths(steps, within("1"), [4, 6, 7]) == [6, 4, 3]
+  expect sized_depths(steps, within("1"), [4, 6]) is none
+}
+
+test "at the sizes too, the start that trims to fewer bits wins" {
+  own_wins = """
+    input 3 bits
+    convert to 5 bits
+    table gamma 2.2, 2 bits, round even
+    table srgb, 3 bits, round up
+    """
+
+  // The shared start gives 4 and 4.
+  expect sized_depths(own_wins, within("1"), [2, 4, 5]) == [5, 2, 3]
+
+  shared_wins = """
+    input 2 bits
+    convert to 3 bits, round even
+    inverse table srgb, 6 bits, round up
+    table 1 7 2 5 of 8, 2 bits, round down
+    """
+
+  // The file's depths give 2 and 6.
+  expect sized_depths(shared_wins, within("1"), [2, 3, 6]) == [3, 3, 2]
+}
+
+test "on a tie at the sizes, the shared start wins" {
+  steps = """
+    input 2 bits
+    table gamma 1/2, 5 bits, round even
+    convert to 5 bits
+    divide by 70%, 2 bits, round down
+    """
+
+  // The file's depths give 3 and 2.
+  expect sized_depths(steps, within("0.75"), [2, 3, 5]) == [2, 3, 2]
 }
 
 table SampleGoal | tolerance: Str? {
@@ -162,10 +213,10 @@ test "sizes that work are never turned down, and a report agrees with what's off
   for size in 1..=8 { lists.push([size + 2, size]) }
   for sizes in lists {
     if search.at_sizes(fit, sizes) is some(sized) {
-      expect goal.miss(sized) is none and search.has_sizes(sized, sizes)
+      expect goal.miss(sized) is none and search.keeps_to(sized, :sizes(sizes))
     } else {
       expect sizes.all(size => goal.miss(search.at_shared_depth(size)) is not none)
-      expect goal.miss(written) is not none or not search.has_sizes(written, sizes)
+      expect goal.miss(written) is not none or not search.keeps_to(written, :sizes(sizes))
     }
   }
 }
