@@ -180,6 +180,54 @@ test "with 8 bits between a gamma and its reciprocal, only rounding is blamed" w
   })
 }
 
+test "a report doesn't blame the arithmetic if every reference rounds back to its shade"
+    with scenarios {
+  with_tool(() => {
+    steps = "table gamma 2.2\ntable gamma 0.4545\n"
+    expect run_command("report -", input: steps) == printed("""
+      Tested 256 inputs: shades 0 to 255.
+      Errors are in levels of the 8-bit output, where white is 255.
+
+      Worst error: 14.004 levels (exactly 1401826121/100102576), from shade 14
+        step                   round    reference  unrounded  stored    blame
+        1. table gamma 2.2     nearest      0.430      0.430   0/255  -14.004
+        2. table gamma 0.4545  nearest     14.004          0   0/255        0
+        The output, 0, is 14.004 levels too dark.
+        Most to blame: step 1 (table gamma 2.2).
+        Over all inputs, the mean error is 0.755 levels.
+
+      Error maps, with 1 shade to a cell and darker shades on the left
+         shades  worst error                       mean drift
+           0-31  ·▃▄▄▅▅▅▅▆▆▆▆▆▆▆▅▅▄▄▃▂▁▃▄▄▄▃▂▁▃▄▄  ·--------------++++++·---+++·---
+          32-63  ▃▂▁▃▄▃▂▁▃▃▂▁▃▂▁▃▄▂▁▃▂▁▃▂▁▃▂▁▂▁▃▂  ++·--++·-++·-+·--+·-+·-+·-+·+·-+
+          64-95  ▁▂▁▃▁▃▁▃▁▃▁▃▁▃▁▃▁▃▁▂▁▁▃▁▂▁▁▃▁▁▃▁  ·+·-·-·-·-·-·-·-·-·+··-·+··-··-·
+         96-127  ▁▃▁▁▂▁▁▁▃▁▁▁▂▁▁▁▁▂▁▁▁▁▁▁▁▃▁▁▁▁▁▁  ·-··+···-···+····+·······-······
+        128-159  ▁▁▁▁▁▁▁▁▁▁▁▁▁▁▁▁▁▁▁▁▁▁▁▁▁▁▁▁▁▁▁▁  ································
+        160-191  ▁▁▁▁▁▁▁▁▁▁▁▁▁▁▁▁▁▁▁▁▁▁▁▁▁▁▁▁▁▁▁▁  ································
+        192-223  ▁▁▁▁▁▁▁▁▁▁▁▁▁▁▁▁▁▁▁▁▁▁▁▁▁▁▁▁▁▁▁▁  ································
+        224-255  ▁▁▁▁▁▁▁▁▁▁▁▁▁▁▁▁▁▁▁▁▁▁▁▁▁▁▁▁▁▁▁·  ································
+        Worst, in levels:  · none  ▁ up to 1/2  ▂ 1  ▃ 2  ▄ 4  ▅ 8  ▆ 16  ▇ 32  █ more
+        Mean drift:        - darker  + lighter  · within 0.1 of a level
+
+      Round trip: lossy
+        Inputs that change: 72 of 256. The first is shade 1, which comes back as 0.
+
+      Surviving shades, out of 256
+        after step 1  after step 2  if exact
+                 184           184       256
+        Most to blame for merged shades: step 1 (table gamma 2.2).
+
+      With 4 extra bits
+        widened                   bits  worst error  mean error
+        nothing                              14.004       0.755
+        1. table gamma 2.2     8 to 12        4.001       0.057
+        2. table gamma 0.4545  8 to 12       14.004       0.843
+        Best for the worst error: step 1 (table gamma 2.2).
+        Best for the mean error: step 1 (table gamma 2.2).
+      """)
+  })
+}
+
 test "the reciprocal may come first, and at another depth" with scenarios {
   with_tool(() => {
     steps = "input 10 bits\ntable gamma 1/2.2, 16 bits\ntable gamma 2.2, 10 bits\n"
@@ -344,6 +392,33 @@ test "exact arithmetic is only blamed if it would change the input that's named"
       .ends_with("\nNo fit found. At 32 bits, shade 1 comes back as 0.\n")
     expect run_command("fit - --within 0.25", input: "multiply by 0.5\nconvert to 5 bits").stdout
       .ends_with("\nNo fit found. At 32 bits, shade 255 is off by 0.5 levels.\n")
+  })
+}
+
+test "fit doesn't blame the arithmetic if the reference rounds back to its shade" with scenarios {
+  with_tool(() => {
+    steps = "table gamma 2.2\ntable gamma 0.4545\nconvert to 8 bits\n"
+    expect run_command("fit - --keep 1", input: steps) == printed("""
+      Goal: a lossless round trip
+      As written: not met, since shade 1 comes back as 0
+      Shared depths that meet it: none
+
+      No fit found. At 32 bits, shade 1 comes back as 0.
+      """)
+  })
+}
+
+test "the reference is rounded by the last step's rule" with scenarios {
+  with_tool(() => {
+    steps = "table gamma 2.2\ntable gamma 0.4545, round up\n"
+    expect run_command("fit -", input: steps) == printed("""
+      Goal: a lossless round trip
+      As written: not met, since shade 1 comes back as 0
+      Shared depths that meet it: none
+
+      No fit found. At 32 bits, shade 1 comes back as 2.
+      It would change even with exact arithmetic.
+      """)
   })
 }
 
