@@ -43,9 +43,18 @@ pub fn verdict(pipeline: Pipeline) -> Verdict {
   :lossless
 }
 
+// Whether the shade comes back if nothing but the output is rounded.
+spec fn comes_back_if_exact(pipeline: Pipeline, input: Input) -> Bool {
+  require pipeline.tests(input)
+
+  last = pipeline.steps[pipeline.steps.size - 1]
+  last.rounding.rounded(pipeline.true_reference(input), (1 << last.bits) - 1) == input.shade
+}
+
 // Whether the input would change even without any rounding.
 pub fn changes_by_design(pipeline: Pipeline, input: Input) -> Bool {
-  require pipeline.tests(input)
+  require pipeline.tests(input), pipeline.output_bits() == pipeline.input_bits
+  claim result == not comes_back_if_exact(pipeline, input)
 
   not pipeline.reference(input).equals(pipeline.stored_after(input, 0).value())
 }

@@ -1,4 +1,5 @@
-import ./samples { Sample, every_input }
+import ./fraction { Rounding }
+import ./samples { Sample, SampleBits, SampleInputBits, every_input }
 import ./syntax
 
 fn verdict_on(description: Str) -> Verdict { verdict(syntax.parse(description)) }
@@ -39,4 +40,21 @@ test "the counts agree with the verdict" (sample: Sample) {
   for opacity in tested.opacities.first..=tested.opacities.last {
     expect losses.lossless_opacities.has(opacity) == changed.all(input => input.opacity != opacity)
   }
+}
+
+test "the arithmetic isn't blamed for a change that more bits would mend" (
+  bits: SampleInputBits,
+  middle: SampleBits,
+  rounding: Rounding,
+) {
+  // 32 bits are so many that these pipelines then round just as their references do.
+  factor = each("0.999", "0.97", "0.71")
+  last = "convert to {bits} bits, round {rounding.name}"
+  narrow = syntax.parse("input {bits} bits\nmultiply by {factor}, {middle} bits\n{last}")
+  wide = narrow.with_depth(0, 32)
+  never_back = every_input(narrow).count(input => {
+    narrow.output(input).code != input.shade and wide.output(input).code != input.shade
+  })
+
+  expect count_losses(narrow).by_design == never_back
 }

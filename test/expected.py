@@ -154,7 +154,7 @@ def round_trip(p):
     yield "Round trip: lossy"
     yield (f"Inputs that change: {len(changed):,} of {len(p.cases):,}. "
            f"The first is {case_name(p, changed[0])}, which comes back as {p.output(changed[0])}.")
-    if by_design := sum(p.exact[case][-1] != p.exact[case][0] for case in changed):
+    if by_design := sum(map(p.changes_if_exact, changed)):
         yield f"Of those, {by_design:,} would change even with exact arithmetic."
     if lossless := set(p.opacities) - {opacity for _, opacity in changed}:
         yield f"Opacities where every shade comes back: {ranges(sorted(lossless))}."
@@ -219,8 +219,7 @@ def fit(search, sizes):
     if not search.fit:
         widest = search.sharing(32)
         yield f"No fit found. At 32 bits, {miss(search, widest)}."
-        exact = search.written.exact[search.miss(widest)]
-        if not within and exact[-1] != exact[0]:
+        if not within and search.written.changes_if_exact(search.miss(widest)):
             yield "It would change even with exact arithmetic."
         return
     sized = search.at_sizes(sizes) if sizes else None

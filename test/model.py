@@ -103,6 +103,9 @@ class Pipeline:
     def output(self, case):
         return int(self.stored[case][-1] * self.output_white)
 
+    def changes_if_exact(self, case):
+        return ROUNDING[self.steps[-1].rule](self.exact[case][-1] * self.output_white) != case[0]
+
     def shares(self, case):
         outputs = [self.run(case, count)[-1] * self.output_white for count in range(len(self.steps) + 1)]
         return [after - before for before, after in zip(outputs, outputs[1:])]
