@@ -22,6 +22,8 @@ None.
 13. In a pipeline printed with `--sizes`, every free step has one of my sizes, and every kept step has
     the depth that it has in my file.
 14. My sizes are never turned down if one works as a shared depth, or if my file already works at them.
+15. An input is said to change even with exact arithmetic only if it would change with nothing but the
+    output rounded.
 
 ## Other rules
 The owner has decided these:

@@ -1,5 +1,5 @@
 // Checks whether a pipeline gives every shade back.
-import ./pipeline { Code, Input, Pipeline }
+import ./pipeline { Code, Input, Pipeline, white }
 
 pub type Verdict =
   | lossless
@@ -51,15 +51,16 @@ spec fn comes_back_if_exact(pipeline: Pipeline, input: Input) -> Bool {
   last.rounding.rounded(pipeline.true_reference(input), (1 << last.bits) - 1) == input.shade
 }
 
-// Whether the input would change even without any rounding.
+// Whether the input would change even with exact arithmetic, which still has to round the output.
 pub fn changes_by_design(pipeline: Pipeline, input: Input) -> Bool {
   require pipeline.tests(input), pipeline.output_bits() == pipeline.input_bits
   claim result == not comes_back_if_exact(pipeline, input)
 
-  not pipeline.reference(input).equals(pipeline.stored_after(input, 0).value())
+  last = pipeline.steps[pipeline.steps.size - 1]
+  pipeline.reference(input).round(white(last.bits), last.rounding) != input.shade
 }
 
-// `by_design` counts the changed inputs that would also change without any rounding.
+// `by_design` counts the changed inputs that would also change with exact arithmetic.
 pub data Losses { changed: Int = 0, by_design: Int = 0, lossless_opacities: List<Code> = [] }
 
 pub fn count_losses(pipeline: Pipeline) -> Losses {
