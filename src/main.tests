@@ -285,7 +285,7 @@ test "premultiplying needs 16 bits" with scenarios {
   with_tool(() => {
     steps = "opacity 8 bits, from 1 to 255\nmultiply by opacity\ndivide by opacity\n"
     expect run_command("fit -", input: steps) == printed("""
-      Goal: a lossless round trip
+      Goal: a lossless round trip, at opacities 1 to 255 (of 255)
       As written: not met, since shade 1 at opacity 1/255 comes back as 0
       Shared depths that meet it: 16-32
 
@@ -296,6 +296,18 @@ test "premultiplying needs 16 bits" with scenarios {
 
       Worst error: 0 levels, from shade 0 at opacity 1/255
       """)
+  })
+}
+
+test "either goal names a narrowed range of opacities, and not a full one" with scenarios {
+  with_tool(() => {
+    steps = "input 2 bits\nmultiply by opacity\ndivide by opacity\n"
+    expect run_command("fit - --within 1", input: "opacity 3 bits, from 5 to 5\n{steps}").stdout
+      .starts_with("Goal: a worst error of at most 1 level, at opacities 5 to 5 (of 7)\n")
+    expect run_command("fit -", input: "opacity 3 bits, from 0 to 6\n{steps}").stdout
+      .starts_with("Goal: a lossless round trip, at opacities 0 to 6 (of 7)\n")
+    expect run_command("fit -", input: "opacity 3 bits, from 0 to 7\n{steps}").stdout
+      .starts_with("Goal: a lossless round trip\n")
   })
 }
 
