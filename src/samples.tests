@@ -1,6 +1,8 @@
 // Small pipelines for other tests to generate. Few bits keep it quick to try every input.
 import ./fraction { Rounding }
+import ./goal { Goal, Tolerance }
 import ./pipeline { Pipeline }
+import ./search { Search }
 import ./syntax
 
 pub table SampleOperation | text: Str {
@@ -50,6 +52,30 @@ pub fn Sample.pipeline(self) -> Pipeline {
   }
 
   syntax.parse(text)
+}
+
+pub table SampleGoal | tolerance: Str? {
+  lossless           | none
+  exact              | "0"
+  half               | "1/2"
+  one                | "1"
+  loose              | "2.5"
+}
+
+pub data SampleSearch { sample: Sample, goal: SampleGoal, kept_step: u8? }
+
+pub fn SampleSearch.search(self) -> Search {
+  var written = @sample.pipeline()
+  last = written.steps.size - 1
+  goal = if @goal.tolerance is some(tolerance) {
+    Goal.within(Tolerance.parse(tolerance) else panic("a bad tolerance"))
+  } else {
+    Goal.lossless
+  }
+
+  if goal is :lossless { written.steps[last].bits = written.input_bits }
+  kept: List<Size> = if @kept_step is some(number) { [Int(number) % (last + 1)] } else { [] }
+  Search { written, goal, kept }
 }
 
 pub fn every_input(tested: Pipeline) -> List<pipeline.Input> {

@@ -1,5 +1,5 @@
 import ./goal { Tolerance }
-import ./samples { Sample }
+import ./samples { SampleSearch }
 import ./syntax
 
 fn within(written: Str) -> Goal {
@@ -158,29 +158,8 @@ test "on a tie at the sizes, the shared start wins" {
   expect sized_depths(steps, within("0.75"), [2, 3, 5]) == [2, 3, 2]
 }
 
-table SampleGoal | tolerance: Str? {
-  lossless       | none
-  exact          | "0"
-  half           | "1/2"
-  one            | "1"
-  loose          | "2.5"
-}
-
-fn sample_search(sample: Sample, wanted: SampleGoal, kept_step: u8?) -> Search {
-  var written = sample.pipeline()
-  last = written.steps.size - 1
-  goal = if wanted.tolerance is some(tolerance) { within(tolerance) } else { Goal.lossless }
-  if goal is :lossless { written.steps[last].bits = written.input_bits }
-  kept: List<Size> = if kept_step is some(number) { [Int(number) % (last + 1)] } else { [] }
-  Search { written, goal, kept }
-}
-
-test "a report agrees with a fit, and with the depths that were ruled out" (
-  sample: Sample,
-  wanted: SampleGoal,
-  kept_step: u8?,
-) {
-  search = sample_search(sample, wanted, kept_step)
+test "a report agrees with a fit, and with the depths that were ruled out" (sample: SampleSearch) {
+  search = sample.search()
   Search { written, goal, kept } = search
   last = written.steps.size - 1
   findings = search.run()
@@ -202,11 +181,9 @@ test "a report agrees with a fit, and with the depths that were ruled out" (
 }
 
 test "sizes that work are never turned down, and a report agrees with what's offered" (
-  sample: Sample,
-  wanted: SampleGoal,
-  kept_step: u8?,
+  sample: SampleSearch,
 ) {
-  search = sample_search(sample, wanted, kept_step)
+  search = sample.search()
   Search { written, goal, .. } = search
   fit = search.run().fit else return
   var lists: List<List<Bits>> = [written.steps.map(step => step.bits)]

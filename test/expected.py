@@ -94,9 +94,12 @@ def shades(p, opacity):
             yield " ".join(runs[start:start + 4])
 
 
+def at_opacities(p):
+    return f" at opacities {p.opacities[0]} to {p.opacities[-1]} (of {p.full})"
+
+
 def tested_inputs(p):
-    opacities = f" at opacities {p.opacities[0]} to {p.opacities[-1]} (of {p.full})"
-    return f"shades 0 to {p.shades[-1]}" + opacities * p.uses_opacity
+    return f"shades 0 to {p.shades[-1]}" + at_opacities(p) * p.uses_opacity
 
 
 def worst_error(p):
@@ -211,21 +214,21 @@ def miss(search, depths):
 
 
 def fit(search, sizes):
-    within = search.within
-    yield "Goal: " + (f"a worst error of at most {within} level{'s' * (within != '1')}" if within
-                      else "a lossless round trip")
+    p, within = search.written, search.within
+    goal = f"a worst error of at most {within} level{'s' * (within != '1')}" if within else "a lossless round trip"
+    yield f"Goal: {goal}" + f",{at_opacities(p)}" * (p.uses_opacity and len(p.opacities) <= p.full)
     yield "As written: " + ("met" if search.meets(search.own) else f"not met, since {miss(search, search.own)}")
     yield f"Shared depths that meet it: {ranges(search.shared) or 'none'}"
     if not search.fit:
         widest = search.sharing(32)
         yield f"No fit found. At 32 bits, {miss(search, widest)}."
-        if not within and search.written.changes_if_exact(search.miss(widest)):
+        if not within and p.changes_if_exact(search.miss(widest)):
             yield "It would change even with exact arithmetic."
         return
     sized = search.at_sizes(sizes) if sizes else None
     yield "Fitted depths"
     yield f"step written fitted {'size ' * bool(sized)}with one bit fewer"
-    for i, (step, bits) in enumerate(zip(search.written.steps, search.fit)):
+    for i, (step, bits) in enumerate(zip(p.steps, search.fit)):
         fewer = miss(search, search.changed(search.fit, [i], bits - 1)) if i in search.free and bits > 1 else ""
         size = f"{sized[i]} " if sized and i in search.free else ""
         yield f"{i + 1}. {label(step)} {step.bits} {bits if i in search.free else 'kept'} {size}{fewer}"
