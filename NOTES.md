@@ -30,7 +30,8 @@ The owner has decided these:
 - A table is its entries joined by straight lines, and its distance from the ideal curve isn't
   rounding error. Built-in tables have 256 entries.
 - Opacities start at 0 by default, and opacity 0 counts in a round trip. If a pipeline tests a
-  narrower range, the verdict names it.
+  narrower range, the verdict names it, and so does the goal of a fit. One opacity reads "5 to 5". The
+  goal doesn't name a full range, even one that's written out.
 - A step is blamed for all the shades that merge at it, also by clipping. The "if exact" column shows
   what would merge anyway.
 - A pipeline's size has no limit, and the warning about a slow report counts only inputs.

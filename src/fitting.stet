@@ -19,7 +19,7 @@ pub fn describe(search: Search, findings: Findings, sizes: [Bits]) -> Text {
   depths = wording.runs(findings.shared_depths.map(bits => Code(bits)))
   outcome = if findings.fit is some(fit) { found_fit(search, fit, sizes) } else { no_fit(search) }
   """
-    Goal: {goal_name(search.goal)}
+    Goal: {goal_name(search.goal)}{narrowed_range(search.written)}
     As written: {as_written}
     Shared depths that meet it: {if depths.is_empty() { "none" } else { depths.join(", ") }}
 
@@ -35,6 +35,12 @@ fn goal_name(goal: Goal) -> Text {
       "a worst error of at most {tolerance.written} {unit}"
     }
   }
+}
+
+// Names the tested opacities if some were left out, since a fit says nothing about those.
+fn narrowed_range(pipeline: Pipeline) -> Text {
+  is_narrowed = pipeline.uses_opacity() and pipeline.opacities.size() < 1 << pipeline.opacity_bits
+  if is_narrowed { ", at {wording.opacity_range(pipeline)}" } else { "" }
 }
 
 fn miss_name(goal: Goal, pipeline: Pipeline, input: Input) -> Text {

@@ -24,11 +24,7 @@ pub fn full_report(pipeline: Pipeline, extra: Extra) -> Text {
 
 fn tested_inputs(pipeline: Pipeline) -> Text {
   var inputs = "shades 0 to {pipeline.shades().last}"
-  if pipeline.uses_opacity() {
-    span = pipeline.opacities
-    inputs.add(" at opacities {span.first} to {span.last} (of {white(pipeline.opacity_bits)})")
-  }
-
+  if pipeline.uses_opacity() { inputs.add(" at {wording.opacity_range(pipeline)}") }
   inputs
 }
 

@@ -18,6 +18,11 @@ pub fn at_opacity(pipeline: Pipeline, opacity: Code) -> Text {
   if pipeline.uses_opacity() { " at opacity {opacity}/{white(pipeline.opacity_bits)}" } else { "" }
 }
 
+pub fn opacity_range(pipeline: Pipeline) -> Text {
+  span = pipeline.opacities
+  "opacities {span.first} to {span.last} (of {white(pipeline.opacity_bits)})"
+}
+
 pub fn input_name(pipeline: Pipeline, input: Input) -> Text {
   "shade {input.shade}{at_opacity(pipeline, input.opacity)}"
 }
