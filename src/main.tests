@@ -395,6 +395,32 @@ test "with no fit, the miss at 32 bits is shown" with scenarios {
   })
 }
 
+test "with two free steps, no fit found doesn't mean that there's none" with scenarios {
+  with_tool(() => {
+    steps = "table srgb\ninverse table srgb\nconvert to 8 bits, round down\n"
+    expect run_command("fit -", input: steps) == printed("""
+      Goal: a lossless round trip
+      As written: not met, since shade 1 comes back as 0
+      Shared depths that meet it: none
+
+      No fit found. At 32 bits, shade 1 comes back as 0.
+      Not every mix of depths was tried.
+      """)
+  })
+}
+
+test "the line about mixes comes last, however many sizes are listed" with scenarios {
+  with_tool(() => {
+    steps = "input 2 bits\nmultiply by 0\nmultiply by 1\nmultiply by 1\n"
+    expect run_command(each("fit -", "fit - --sizes 8"), input: steps).stdout.ends_with(
+      "\nIt would change even with exact arithmetic.\nNot every mix of depths was tried.\n"
+    )
+    expect run_command("fit - --keep 1,1,3", input: steps).stdout.ends_with("exact arithmetic.\n")
+    expect run_command("fit - --pipeline", input: steps)
+      == CommandResult { exit_code: 1, stderr: "pixel-lab: no fit found\n" }
+  })
+}
+
 test "exact arithmetic is only blamed if it would change the input that's named" with scenarios {
   with_tool(() => {
     steps = "input 2 bits\nmultiply by 1\nconvert to 1 bit\ntable 0 1 1 of 1, 2 bits"
@@ -647,6 +673,29 @@ test "sizes won't do if the extra bits miss the goal" with scenarios {
       == printed("{plain}No fit found at these sizes.")
     expect run_command("fit - --sizes 10 --pipeline", input: steps)
       == CommandResult { exit_code: 1, stderr: "pixel-lab: no fit found\n" }
+  })
+}
+
+test "two sizes have mixes that aren't tried, and one size has none" with scenarios {
+  with_tool(() => {
+    steps = "table srgb, 12 bits\ninverse table srgb, 8 bits\nconvert to 8 bits, round down\n"
+    expect run_command("fit - --sizes 10,16", input: steps) == printed("""
+      Goal: a lossless round trip
+      As written: met
+      Shared depths that meet it: none
+
+      Fitted depths
+        step                   written  fitted  with one bit fewer
+        1. table srgb               12      12  shade 1 comes back as 2
+        2. inverse table srgb        8       8  shade 1 comes back as 0
+        3. convert to 8 bits         8    kept
+
+      Worst error: 0 levels, from shade 0
+      No fit found at these sizes.
+      Not every mix of depths was tried.
+      """)
+    expect run_command("fit - --sizes 10,10", input: steps).stdout
+      .ends_with("\nNo fit found at these sizes.\n")
   })
 }
 
