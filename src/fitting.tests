@@ -1,4 +1,4 @@
-import ./samples { SampleSearch, every_input }
+import ./samples { SampleBits, SampleSearch, every_input }
 
 fn answer(search: Search, sizes: [Bits] = []) -> Text { describe(search, search.run(), sizes) }
 
@@ -23,4 +23,32 @@ test "the goal covers just the opacities that were tested" (sample: SampleSearch
 
   tested = every_input(search.written).map(input => input.opacity)
   for opacity in 0..=full { expect (first <= opacity <= last) == tested.has(opacity) }
+}
+
+test "an answer with no fit has ruled out every mix, or says that it hasn't" (
+  sample: SampleSearch,
+  listed: List<SampleBits>,
+) {
+  search = sample.search()
+  sizes: List<Bits> = listed.first_items(3).map(size => Bits(size))
+  text = answer(search, sizes)
+  warning = "\nNot every mix of depths was tried.\n"
+  if not text.contains("No fit found") {
+    expect not text.contains(warning)
+    return
+  }
+
+  depths: List<Bits> = if text.contains("at these sizes") {
+    Set.of(sizes).keys()
+  } else {
+    List.filled_by(32, i => Bits(i + 1))
+  }
+
+  expect depths.all(bits => search.goal.miss(search.at_shared_depth(bits)) is not none)
+  var mixes = 1
+  for index in 0..search.written.steps.size {
+    if search.is_free(index) { mixes *= depths.size }
+  }
+
+  expect text.ends_with(warning) == (mixes > depths.size)
 }

@@ -224,6 +224,8 @@ def fit(search, sizes):
         yield f"No fit found. At 32 bits, {miss(search, widest)}."
         if not within and p.changes_if_exact(search.miss(widest)):
             yield "It would change even with exact arithmetic."
+        if len(search.free) >= 2:
+            yield "Not every mix of depths was tried."
         return
     sized = search.at_sizes(sizes) if sizes else None
     yield "Fitted depths"
@@ -237,6 +239,8 @@ def fit(search, sizes):
         yield next(worst_error(search.at(sized))).replace("Worst error:", "Worst error at these sizes:")
     elif sizes:
         yield "No fit found at these sizes."
+        if len(search.free) >= 2 and len(set(sizes)) >= 2:
+            yield "Not every mix of depths was tried."
 
 
 def written_out(p):
