@@ -51,7 +51,7 @@ The owner has decided these:
   search would find fewer bits.
 - The `size` column is blank for a kept step, and "with one bit fewer" is about the fitted depths.
 - With no fit at the sizes, there's no `size` column. With no fit to begin with, sizes aren't
-  mentioned.
+  mentioned, and the line about untried mixes goes by the free steps alone.
 - Sizes may be in any order, repeated, or in several `--sizes` lists. An entry that's empty, or isn't
   a whole number from 1 to 32, is refused.
 

@@ -56,7 +56,9 @@ fn miss_name(goal: Goal, pipeline: Pipeline, input: Input) -> Text {
 fn found_fit(search: Search, fit: Pipeline, sizes: [Bits]) -> Text {
   if sizes.is_empty() { return fitted_depths(search, fit) }
   sized = search.at_sizes(fit, sizes)
-    else return fitted_depths(search, fit) + "No fit found at these sizes.\n"
+    else return fitted_depths(search, fit)
+      + "No fit found at these sizes.\n"
+      + untried_mixes(search, Set.of(sizes).size)
 
   fitted_depths(search, fit, sized)
     + report.worst_error_line(sized, sweep.measure(sized), "Worst error at these sizes")
@@ -98,5 +100,11 @@ fn no_fit(search: Search) -> Text {
     text.add("It would change even with exact arithmetic.\n")
   }
 
-  text
+  text + untried_mixes(search, max_bits)
+}
+
+// With one free step, or one depth to choose from, the shared depths are all the mixes there are.
+fn untried_mixes(search: Search, depth_count: Int) -> Str {
+  has_more = search.free_step_count() >= 2 and depth_count >= 2
+  if has_more { "Not every mix of depths was tried.\n" } else { "" }
 }

@@ -114,7 +114,7 @@ fn chosen_search(pipeline: Pipeline, options: Fitting) -> Search {
     kept: options.keep.flat_map(list => list.split(',').map(word => kept_index(pipeline, word))),
   }
 
-  if not search.has_free_step() {
+  if search.free_step_count() == 0 {
     fail Refusal { message: "there's no free step, since the last and any in --keep are kept" }
   }
 

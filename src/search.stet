@@ -23,8 +23,8 @@ pub fn Search.is_free(self, index: Int) -> Bool {
   0 <= index < @written.steps.size - 1 and not @kept.has(index)
 }
 
-pub fn Search.has_free_step(self) -> Bool {
-  any index in 0..@written.steps.size { @is_free(index) }
+pub fn Search.free_step_count(self) -> Int {
+  List.filled_by(@written.steps.size, index => index).count(index => @is_free(index))
 }
 
 // Whether the pipeline is the one that was written, apart from the depths of steps that are neither
