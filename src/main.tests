@@ -460,6 +460,29 @@ test "the reference is rounded by the last step's rule" with scenarios {
   })
 }
 
+test "a miss that's printed as the tolerance gets its fraction" with scenarios {
+  with_tool(() => {
+    steps = "opacity 8 bits, from 1 to 4\nmultiply by opacity, 16 bits\nconvert to 8 bits\n"
+    expect run_command("fit - --within 0.498", input: steps) == printed("""
+      Goal: a worst error of at most 0.498 levels, at opacities 1 to 4 (of 255)
+      As written: not met, since shade 127 at opacity 1/255 is off by 0.498 levels (exactly 127/255)
+      Shared depths that meet it: none
+
+      No fit found. At 32 bits, shade 127 at opacity 1/255 is off by 0.498 levels (exactly 127/255).
+      """)
+  })
+}
+
+test "with one bit fewer too, unless the miss is printed above the tolerance" with scenarios {
+  with_tool(() => {
+    steps = "input 3 bits\nmultiply by 1/3, 8 bits\nconvert to 8 bits"
+    expect run_command("fit - --within {each("12.571", "12.5714")}", input: steps).stdout
+      .contains(" is off by 12.571 levels (exactly 88/7)\n")
+    expect run_command("fit - --within 12.5709", input: steps).stdout
+      .contains(" is off by 12.571 levels\n")
+  })
+}
+
 test "a fit of 1 bit can't have one bit fewer" with scenarios {
   with_tool(() => {
     expect run_command("fit coarse --within 7.0") == printed("""
