@@ -1,4 +1,6 @@
-import ./samples { SampleBits, SampleSearch, every_input }
+import ./fraction { Fraction }
+import ./goal { Tolerance }
+import ./samples { Sample, SampleBits, SampleSearch, every_input }
 
 fn answer(search: Search, sizes: [Bits] = []) -> Text { describe(search, search.run(), sizes) }
 
@@ -51,4 +53,24 @@ test "an answer with no fit has ruled out every mix, or says that it hasn't" (
   }
 
   expect text.ends_with(warning) == (mixes > depths.size)
+}
+
+test "every miss reads as more than the tolerance" (sample: Sample, bits: SampleBits) {
+  written = sample.pipeline()
+
+  // The tolerance is an error that the search may meet, cut to three places or to four.
+  nearby = written.with_depth(0, each(written.steps[0].bits, bits, 32))
+  scale = each(1000, 10_000)
+  cut = in_levels(sweep.measure(nearby).worst, nearby.output_bits()).round(scale, :down)
+  tolerance = Tolerance.parse("{cut}/{scale}") else panic("a bad tolerance")
+  for line in answer(Search { written, goal: :within(tolerance), kept: [] }).lines() {
+    (_, some(miss)) = line.cut_text(" is off by ") else continue
+    printed = Fraction.parse(miss.cut(' ').0) else panic("an error can't be read")
+    if miss.cut_text(" (exactly ") is (_, some(rest)) {
+      exact = Fraction.parse(rest.cut(')').0) else panic("a fraction can't be read")
+      expect tolerance.levels.is_less(exact) and not tolerance.levels.is_less(printed)
+    } else {
+      expect tolerance.levels.is_less(printed)
+    }
+  }
 }

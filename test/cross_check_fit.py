@@ -9,7 +9,7 @@ from fractions import Fraction as F
 import expected
 from model import OPERATIONS, ROUNDING, Pipeline, Search
 
-draw, draw_sizes = random.Random(1), random.Random(2)
+draw, draw_sizes, draw_close = random.Random(1), random.Random(2), random.Random(3)
 
 
 def run(text, *args):
@@ -71,4 +71,8 @@ def random_search():
 
 
 for _ in range(200):
-    check(*random_search())
+    p, within, kept = random_search()
+    check(p, within, kept)
+    if within and draw_close.random() < 0.5:
+        # The worst error as it's printed, which may be just below the real one.
+        check(p, expected.decimal(p.worst_error()), kept)

@@ -210,7 +210,9 @@ def miss(search, depths):
     p, case = search.at(depths), search.miss(depths)
     if search.within is None:
         return f"{case_name(p, case)} comes back as {p.output(case)}"
-    return f"{case_name(p, case)} is off by {counted(p.error(case), 'level')}"
+    error = p.error(case)
+    exactly = f" (exactly {error})" * (F(decimal(error)) <= F(search.within))
+    return f"{case_name(p, case)} is off by {counted(error, 'level')}{exactly}"
 
 
 def fit(search, sizes):
