@@ -38,7 +38,8 @@ The owner has decided these:
 - Means may be approximate, within README.md's bound.
 - One channel is tested at a time, so a color is traced as three shades.
 - Wherever `fit` says that depths miss the goal, it names the input that a report on them would: the
-  first that changes, or with `--within`, the worst.
+  first that changes, or with `--within`, the worst. If its error as printed isn't above E, the
+  fraction follows in lowest terms, as in "off by 0.498 levels (exactly 127/255)".
 - "With one bit fewer" narrows that step alone, and is blank for a kept step or a fit of 1 bit.
 - With no fit, `fit` shows the miss at a shared depth of 32. For the lossless goal, it says so if that
   input would change even with exact arithmetic.

@@ -47,8 +47,10 @@ fn miss_name(goal: Goal, pipeline: Pipeline, input: Input) -> Text {
   name = wording.input_name(pipeline, input)
   match goal {
     :lossless => "{name} comes back as {pipeline.output(input).code}"
-    :within(_) => {
-      "{name} is off by {wording.levels(in_levels(pipeline.error(input), pipeline.output_bits()))}"
+    :within(tolerance) => {
+      error = in_levels(pipeline.error(input), pipeline.output_bits())
+      reads_as_miss = tolerance.levels.is_less(error.as_printed())
+      "{name} is off by {if reads_as_miss { wording.levels(error) } else { wording.exact_levels(error) }}"
     }
   }
 }

@@ -224,8 +224,13 @@ pub fn Fraction.lowest_terms(self) -> Text {
   if bottom.quotient.to_int() == 1 { "{top.quotient}" } else { "{top.quotient}/{bottom.quotient}" }
 }
 
+// Returns the number that `three_places` and `decimal` write.
+pub fn Fraction.as_printed(self) -> Fraction { Fraction(@sign() * @thousandths(), 1000) }
+
+fn Fraction.thousandths(self) -> Int { @abs().round(1000, :nearest) }
+
 pub fn Fraction.three_places(self) -> Text {
-  thousandths = @abs().round(1000, :nearest)
+  thousandths = @thousandths()
   sign = if @sign() < 0 { "-" } else { "" }
   "{sign}{thousandths / 1000}.{(thousandths % 1000).zero_pad(3)}"
 }

@@ -39,10 +39,8 @@ fn coverage(pipeline: Pipeline) -> Text {
 
 pub fn worst_error_line(pipeline: Pipeline, errors: Errors, label: Str = "Worst error") -> Text {
   worst = in_levels(errors.worst, pipeline.output_bits())
-  ratio = worst.lowest_terms()
-  exactly = if ratio.contains("/") { " (exactly {ratio})" } else { "" }
   input = wording.input_name(pipeline, errors.worst_input)
-  "{label}: {wording.levels(worst)}{exactly}, from {input}\n"
+  "{label}: {wording.exact_levels(worst)}, from {input}\n"
 }
 
 fn worst_error(pipeline: Pipeline, errors: Errors) -> Text {

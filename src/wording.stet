@@ -13,6 +13,12 @@ pub fn levels(number: Fraction) -> Text {
   if number.equals(Fraction(1)) { "1 level" } else { "{number.decimal()} levels" }
 }
 
+// Adds the fraction, unless the number is whole.
+pub fn exact_levels(number: Fraction) -> Text {
+  ratio = number.lowest_terms()
+  if ratio.contains("/") { "{levels(number)} (exactly {ratio})" } else { levels(number) }
+}
+
 // Returns " at opacity 3/255", or nothing if the opacity makes no difference.
 pub fn at_opacity(pipeline: Pipeline, opacity: Code) -> Text {
   if pipeline.uses_opacity() { " at opacity {opacity}/{white(pipeline.opacity_bits)}" } else { "" }
