@@ -21,6 +21,16 @@ grep -q '^multiply by opacity, 32 bits, round nearest$' out
 "$PROGRAM" fit deep --sizes 8,16,32 > out 2> err
 grep -q '^Worst error at these sizes: 0 levels' out
 
+# This is fitted at 16 bits and is lossy at 20, so the sizes are searched too.
+cat > uneven <<END
+input 16 bits
+opacity 16 bits, from 1 to 17
+over 0 at opacity
+convert to 16 bits, round down
+END
+"$PROGRAM" fit uneven --sizes 20,32 --pipeline > out 2> err
+grep -q '^over 0 at opacity, 32 bits, round nearest$' out
+
 "$PROGRAM" shades deep --opacity 1 > out
 grep -q '^Surviving shades at opacity 1/65535: 65536 of 65536$' out
 [ "$(wc -l < out)" -eq 65538 ]
