@@ -29,6 +29,123 @@ test "trace shows each step, and who's to blame" with scenarios {
   })
 }
 
+test "a report on a faint layer has a row of the maps for each opacity" with scenarios {
+  with_tool(() => {
+    write_file(
+      "layer.txt",
+      """
+        # A faint layer
+        input 5 bits
+        opacity 4 bits, from 1 to 15
+
+        multiply by opacity, round down
+        divide by opacity, round up
+        """,
+    )
+    expect run_command("report layer.txt --extra-bits 2") == printed("""
+      Tested 480 inputs: shades 0 to 31 at opacities 1 to 15 (of 15).
+      Errors are in levels of the 5-bit output, where white is 31.
+
+      Worst error: 14 levels, from shade 14 at opacity 1/15
+        step                    round  reference  unrounded  stored  blame
+        1. multiply by opacity  down       0.933      0.933    0/31    -14
+        2. divide by opacity    up            14          0    0/31      0
+        The output, 0, is 14 levels too dark.
+        Most to blame: step 1 (multiply by opacity).
+        Over all inputs, the mean error is 1.150 levels.
+
+      Error maps, with 1 shade to a cell and darker shades on the left
+        opacity  worst error                       mean drift
+              1  ·▂▃▄▄▅▅▅▅▆▆▆▆▆▆·▂▃▄▄▅▅▅▅▆▆▆▆▆▆·▂  ·--------------·--------------·-
+              2  ·▂▃▄▄▅▅▅·▂▃▄▄▅▅·▂▃▄▄▅▅▅·▂▃▄▄▅▅·▂  ·-------·------·-------·------·-
+              3  ·▂▃▄▄·▂▃▄▄·▂▃▄▄·▂▃▄▄·▂▃▄▄·▂▃▄▄·▂  ·----·----·----·----·----·----·-
+              4  ·▂▃▄·▂▃▄·▂▃▄·▂▃·▂▃▄·▂▃▄·▂▃▄·▂▃·▂  ·---·---·---·--·---·---·---·--·-
+              5  ·▂▃·▂▃·▂▃·▂▃·▂▃·▂▃·▂▃·▂▃·▂▃·▂▃·▂  ·--·--·--·--·--·--·--·--·--·--·-
+              6  ·▂▃·▂·▂▃·▂·▂▃·▂·▂▃·▂·▂▃·▂·▂▃·▂·▂  ·--·-·--·-·--·-·--·-·--·-·--·-·-
+              7  ·▂▃·▂·▂·▂·▂·▂·▂·▂▃·▂·▂·▂·▂·▂·▂·▂  ·--·-·-·-·-·-·-·--·-·-·-·-·-·-·-
+              8  ·▂·▂·▂·▂·▂·▂·▂··▂·▂·▂·▂·▂·▂·▂··▂  ·-·-·-·-·-·-·-··-·-·-·-·-·-·-··-
+              9  ·▂·▂··▂·▂··▂·▂··▂·▂··▂·▂··▂·▂··▂  ·-·-··-·-··-·-··-·-··-·-··-·-··-
+             10  ·▂··▂··▂··▂··▂··▂··▂··▂··▂··▂··▂  ·-··-··-··-··-··-··-··-··-··-··-
+             11  ·▂··▂···▂···▂···▂··▂···▂···▂···▂  ·-··-···-···-···-··-···-···-···-
+             12  ·▂····▂····▂····▂····▂····▂····▂  ·-····-····-····-····-····-····-
+             13  ·▂······▂·······▂······▂·······▂  ·-······-·······-······-·······-
+             14  ·▂··············▂··············▂  ·-··············-··············-
+             15  ································  ································
+        Worst, in levels:  · none  ▁ up to 1/2  ▂ 1  ▃ 2  ▄ 4  ▅ 8  ▆ 16  ▇ 32  █ more
+        Mean drift:        - darker  + lighter  · within 0.1 of a level
+
+      Round trip: lossy
+        Inputs that change: 224 of 480. The first is shade 1 at opacity 1/15, which comes back as 0.
+        Opacities where every shade comes back: 15.
+
+      Surviving shades, out of 32
+        opacity  after step 1  after step 2  if exact
+              1             3             3        32
+              2             5             5        32
+              4             9             9        32
+              8            17            17        32
+             15            32            32        32
+        Most to blame for merged shades: step 1 (multiply by opacity).
+
+      With 2 extra bits
+        widened                   bits  worst error  mean error
+        nothing                              14.000       1.150
+        1. multiply by opacity  5 to 7        3.000       0.133
+        2. divide by opacity    5 to 7       14.000       1.310
+        Best for the worst error: step 1 (multiply by opacity).
+        Best for the mean error: step 1 (multiply by opacity).
+      """)
+  })
+}
+
+test "a report on a pipeline that ends at another depth has no round trip" with scenarios {
+  with_tool(() => {
+    steps = """
+      input 6 bits
+      table srgb, 8 bits
+      blend onto 20% at 3/4, round even
+      inverse table srgb, 4 bits, round down
+      """
+    expect run_command("report -", input: steps) == printed("""
+      Tested 64 inputs: shades 0 to 63.
+      Errors are in levels of the 4-bit output, where white is 15.
+
+      Worst error: 0.998 levels (exactly 569592842227/570837625008), from shade 29
+        step                      round    reference  unrounded  stored   blame
+        1. table srgb             nearest     45.680     45.680  46/255  +0.017
+        2. blend onto 20% at 3/4  even        47.010      47.25  47/255  -0.017
+        3. inverse table srgb     down         6.998      6.997    6/15  -0.997
+        The output, 6, is 0.998 levels too dark.
+        Most to blame: step 3 (inverse table srgb).
+        Over all inputs, the mean error is 0.539 levels.
+
+      Error maps, with 1 shade to a cell and darker shades on the left
+        shades  worst error                       mean drift
+          0-31  ▂▂▂▂▂▂▂▁▁▁▁▁▁▂▂▂▂▁▁▁▂▂▂▁▁▁▁▂▂▂▁▁  -------·---------·-----·--------
+         32-63  ▂▂▂▁▁▁▂▂▁▁▁▂▂▂▁▁▂▂▂▁▁▂▂▂▁▁▂▂▂▁▁▂  ---·----·-----------------------
+        Worst, in levels:  · none  ▁ up to 1/2  ▂ 1  ▃ 2  ▄ 4  ▅ 8  ▆ 16  ▇ 32  █ more
+        Mean drift:        - darker  + lighter  · within 0.1 of a level
+
+      Round trip: none, since 6-bit shades come out as 4-bit ones
+
+      Surviving shades, out of 64
+        after step 1  after step 2  after step 3  if exact
+                  60            56            11        64
+        Most to blame for merged shades: step 3 (inverse table srgb).
+
+      With 4 extra bits
+        widened                      bits  worst error  mean error
+        nothing                                  0.998       0.539
+        1. table srgb             8 to 12        0.998       0.524
+        2. blend onto 20% at 3/4  8 to 12        0.994       0.538
+        3. inverse table srgb      4 to 8        0.137       0.037
+        steps 1 to 2 together                    0.998       0.554
+        Best for the worst error: step 3 (inverse table srgb), the output.
+        Best for the mean error: step 3 (inverse table srgb), the output.
+      """)
+  })
+}
+
 test "report tries 4 extra bits, or as many as it's told" with scenarios {
   with_tool(() => {
     expect run_command("report coarse").stdout.contains("\nWith 4 extra bits\n")
@@ -41,6 +158,43 @@ test "a faint orange turns gray" with scenarios {
   with_tool(() => {
     expect run_command("trace faint 190 120 70 -a 2").stdout
       .ends_with("\nTogether, (190, 120, 70) comes out as (128, 128, 128).\n")
+  })
+}
+
+test "each channel of a color gets its own blame" with scenarios {
+  with_tool(() => {
+    steps = """
+      multiply by opacity, round down
+      over 200/255 at opacity, round even
+      convert to 5 bits
+      """
+    expect run_command("trace - 190 120 70 --opacity 40", input: steps) == printed("""
+      Trace of shade 190 at opacity 40/255
+        step                        round    reference  unrounded   stored   blame
+        1. multiply by opacity      down        29.804     29.804   29/255  -0.098
+        2. over 200/255 at opacity  even       198.431    197.627  198/255  +0.045
+        3. convert to 5 bits        nearest     24.123     24.071    24/31  -0.071
+        The output, 24, is 0.123 levels too dark.
+        Most to blame: step 1 (multiply by opacity).
+
+      Trace of shade 120 at opacity 40/255
+        step                        round    reference  unrounded   stored   blame
+        1. multiply by opacity      down        18.824     18.824   18/255  -0.100
+        2. over 200/255 at opacity  even       187.451    186.627  187/255  +0.045
+        3. convert to 5 bits        nearest     22.788     22.733    23/31  +0.267
+        The output, 23, is 0.212 levels too light.
+        Most to blame: step 3 (convert to 5 bits).
+
+      Trace of shade 70 at opacity 40/255
+        step                        round    reference  unrounded   stored   blame
+        1. multiply by opacity      down        10.980     10.980   10/255  -0.119
+        2. over 200/255 at opacity  even       179.608    178.627  179/255  +0.045
+        3. convert to 5 bits        nearest     21.835     21.761    22/31  +0.239
+        The output, 22, is 0.165 levels too light.
+        Most to blame: step 3 (convert to 5 bits).
+
+      Together, (190, 120, 70) comes out as (24, 23, 22).
+      """)
   })
 }
 
@@ -64,6 +218,19 @@ test "shades lists what merges, where, and how far it drifts" with scenarios {
   })
 }
 
+test "four shades survive at opacity 3" with scenarios {
+  with_tool(() => {
+    expect run_command("shades faint --opacity 3") == printed("""
+      Surviving shades at opacity 3/255: 4 of 256
+         shades  output   reference       drift  merged by
+           0-42       0     0 to 42    -42 to 0  step 1
+         43-127      85   43 to 127  -42 to +42  step 1
+        128-212     170  128 to 212  -42 to +42  step 1
+        213-255     255  213 to 255    0 to +42  step 1
+      """)
+  })
+}
+
 test "shades that merge needn't be neighbors" with scenarios {
   with_tool(() => {
     expect run_command("shades -", input: "input 2 bits\ntable 0 3 3 0 of 3") == printed("""
@@ -71,6 +238,25 @@ test "shades that merge needn't be neighbors" with scenarios {
         shades  output  reference  drift  merged by
           0, 3       0          0      0  step 1
            1-2       3          3      0  step 1
+      """)
+  })
+}
+
+test "a band with more than four runs continues on the next row" with scenarios {
+  with_tool(() => {
+    steps = """
+      input 4 bits
+      table 0 1 0 3 0 5 0 7 0 9 0 11 0 13 0 15 of 15
+      convert to 2 bits
+      """
+    expect run_command("shades -", input: steps) == printed("""
+      Surviving shades: 4 of 16
+               shades  output   reference         drift  merged by
+        0-2, 4, 6, 8,       0    0 to 0.2     -0.2 to 0  step 1, step 2
+           10, 12, 14
+              3, 5, 7       1  0.6 to 1.4  -0.4 to +0.4  step 2
+                9, 11       2  1.8 to 2.2  -0.2 to +0.2  step 2
+               13, 15       3    2.6 to 3     0 to +0.4  step 2
       """)
   })
 }
@@ -592,6 +778,24 @@ test "sizes may be unsorted and repeated, and leave kept steps alone" with scena
   })
 }
 
+test "a fit of 1 bit has a size, and nothing after it" with scenarios {
+  with_tool(() => {
+    expect run_command("fit - --within 7.0 --sizes 4,8", input: coarse) == printed("""
+      Goal: a worst error of at most 7.0 levels
+      As written: met
+      Shared depths that meet it: 1-32
+
+      Fitted depths
+        step                  written  fitted  size  with one bit fewer
+        1. convert to 2 bits        2       1     4
+        2. convert to 3 bits        3    kept
+
+      Worst error: 6 levels, from shade 6
+      Worst error at these sizes: 0 levels, from shade 0
+      """)
+  })
+}
+
 test "the worst error is measured again at the sizes" with scenarios {
   with_tool(() => {
     steps = "table gamma 2.2\ntable gamma 1/2.2\n"
@@ -780,6 +984,21 @@ test "a file that isn't a pipeline is refused" with scenarios {
       == refused(`standard input, line 1: expected a gamma above 0, like 2.2, not "0"`)
     write_file("binary", [0xff])
     expect run_command("trace binary 0") == refused("binary: the text isn't UTF-8")
+  })
+}
+
+test "a mistake's line number counts comments" with scenarios {
+  with_tool(() => {
+    write_file("typo.txt", "# A typo\nmultiply by opacity\ndivide by opacity, round off\n")
+    expect run_command("report typo.txt")
+      == refused(`typo.txt, line 3: round down, up, nearest or even, not "off"`)
+  })
+}
+
+test "shades has to be told which opacity" with scenarios {
+  with_tool(() => {
+    expect run_command("shades -", input: faint)
+      == refused("choose an opacity from 1 to 255 with --opacity")
   })
 }
 
