@@ -1,29 +1,28 @@
 // The answer of `fit`, which says what a search found.
 import unicode
 import ./goal { Goal }
+import ./offer { Offer }
 import ./pipeline { Bits, Code, Input, Pipeline, max_bits }
 import ./report
 import ./round_trip
-import ./search { Findings, Search }
+import ./search { Search }
 import ./sweep
 import ./wording { in_levels }
 
-// `sizes` is empty unless the user listed some.
-pub fn describe(search: Search, findings: Findings, sizes: [Bits]) -> Text {
+pub fn describe(search: Search, shared_depths: [Bits], offer: Offer) -> Text {
   as_written = if search.goal.miss(search.written) is some(input) {
     "not met, since {miss_name(search.goal, search.written, input)}"
   } else {
     "met"
   }
 
-  depths = wording.runs(findings.shared_depths.map(bits => Code(bits)))
-  outcome = if findings.fit is some(fit) { found_fit(search, fit, sizes) } else { no_fit(search) }
+  depths = wording.runs(shared_depths.map(bits => Code(bits)))
   """
     Goal: {goal_name(search.goal)}{narrowed_range(search.written)}
     As written: {as_written}
     Shared depths that meet it: {if depths.is_empty() { "none" } else { depths.join(", ") }}
 
-    {outcome}
+    {outcome(search, offer)}
     """
 }
 
@@ -55,43 +54,48 @@ fn miss_name(goal: Goal, pipeline: Pipeline, input: Input) -> Text {
   }
 }
 
-fn found_fit(search: Search, fit: Pipeline, sizes: [Bits]) -> Text {
-  if sizes.is_empty() { return fitted_depths(search, fit) }
-  sized = search.at_sizes(fit, sizes)
-    else return fitted_depths(search, fit)
-      + "No fit found at these sizes.\n"
-      + untried_mixes(search, Set.of(sizes).size)
-
-  fitted_depths(search, fit, sized)
-    + report.worst_error_line(sized, sweep.measure(sized), "Worst error at these sizes")
+fn outcome(search: Search, offer: Offer) -> Text {
+  match offer {
+    :no_fit => no_fit(search)
+    :fitted(fit) => fitted_depths(search, fit, [("fitted", fit)])
+    :sized(fit, sized) => {
+      fitted_depths(search, fit, [("fitted", fit), ("size", sized)])
+        + report.worst_error_line(sized, sweep.measure(sized), "Worst error at these sizes")
+    }
+    :no_fit_at_sizes(fit, different_sizes) => {
+      fitted_depths(search, fit, [("fitted", fit)])
+        + "No fit found at these sizes.\n"
+        + untried_mixes(search, different_sizes)
+    }
+  }
 }
 
-// Has a `size` column only if it's given the fit at the user's sizes.
-fn fitted_depths(search: Search, fit: Pipeline, sized: Pipeline? = none) -> Text {
-  var headings: List<Text> = ["step", "written", "fitted"]
-  var alignments: List<unicode.Align> = [:left, :right, :right]
-  if sized is not none {
-    headings.push("size")
-    alignments.push(:right)
-  }
-
-  var rows: List<List<Text>> = [headings + ["with one bit fewer"]]
+// Each of the columns has a heading, and the pipeline whose depths go below it.
+fn fitted_depths(search: Search, fit: Pipeline, columns: [(Str, Pipeline)]) -> Text {
+  headings = columns.map(((heading, _)) => "{heading}")
+  var rows: List<List<Text>> = [["step", "written"] + headings + ["with one bit fewer"]]
   for index, step in search.written.steps {
     var row: List<Text> = ["{index + 1}. {step.label}", "{step.bits}"]
-    bits = fit.steps[index].bits
-    row.push(if search.is_free(index) { "{bits}" } else { "kept" })
-    if search.is_free(index) and sized is some(offered) { row.push("{offered.steps[index].bits}") }
-    if search.is_free(index) and bits > 1 {
-      narrower = fit.with_depth(index, bits - 1)
-      input = search.goal.miss(narrower) else panic("a fit has a bit to spare")
-      row.push(miss_name(search.goal, narrower, input))
+    if search.is_free(index) {
+      for (_, depths) in columns { row.push("{depths.steps[index].bits}") }
+      if miss_with_one_bit_fewer(search.goal, fit, index) is some(miss) { row.push(miss) }
+    } else {
+      row.push("kept")
     }
 
     rows.push(row)
   }
 
-  depths = wording.indented(unicode.format_table(rows, alignments))
-  "Fitted depths\n{depths}\n{report.worst_error_line(fit, sweep.measure(fit))}"
+  alignments: List<unicode.Align> = [:left, :right] + List.filled(columns.size, :right)
+  listing = wording.indented(unicode.format_table(rows, alignments))
+  "Fitted depths\n{listing}\n{report.worst_error_line(fit, sweep.measure(fit))}"
+}
+
+// Returns none if this free step has just 1 bit.
+fn miss_with_one_bit_fewer(goal: Goal, fit: Pipeline, index: Size) -> Text? {
+  narrower = fit.with_depth(index, try Bits.of(fit.steps[index].bits - 1))
+  input = goal.miss(narrower) else panic("a fit has a bit to spare")
+  miss_name(goal, narrower, input)
 }
 
 fn no_fit(search: Search) -> Text {

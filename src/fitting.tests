@@ -2,7 +2,10 @@ import ./fraction { Fraction }
 import ./goal { Tolerance }
 import ./samples { Sample, SampleBits, SampleSearch, every_input }
 
-fn answer(search: Search, sizes: [Bits] = []) -> Text { describe(search, search.run(), sizes) }
+fn answer(search: Search, sizes: List<Bits>? = none) -> Text {
+  findings = search.run()
+  describe(search, findings.shared_depths, Offer.choose(search, findings.fit, sizes))
+}
 
 test "the goal covers just the opacities that were tested" (sample: SampleSearch) {
   search = sample.search()
@@ -33,7 +36,7 @@ test "an answer with no fit has ruled out every mix, or says that it hasn't" (
 ) {
   search = sample.search()
   sizes: List<Bits> = listed.first_items(3).map(size => Bits(size))
-  text = answer(search, sizes)
+  text = if sizes.is_empty() { answer(search) } else { answer(search, sizes) }
   warning = "\nNot every mix of depths was tried.\n"
   if not text.contains("No fit found") {
     expect not text.contains(warning)

@@ -7,6 +7,7 @@ import ./bands
 import ./extra_bits { Extra }
 import ./fitting
 import ./goal { Goal, Tolerance }
+import ./offer { Offer }
 import ./pipeline { Bits, Code, Pipeline, Span, max_bits }
 import ./report
 import ./search { Search }
@@ -128,7 +129,8 @@ fn listed_size(word: Str) -> Bits {
   fail Refusal { message: "--sizes takes whole numbers from 1 to {max_bits}, not \"{word}\"" }
 }
 
-fn chosen_sizes(options: Fitting) -> List<Bits> {
+fn chosen_sizes(options: Fitting) -> List<Bits>? {
+  if options.sizes.is_empty() { return none }
   options.sizes.flat_map(list => list.split(',').map(word => listed_size(word)))
 }
 
@@ -162,10 +164,9 @@ fn answer(command: Command) -> Text {
       sizes = chosen_sizes(options)
       warn_if_slow(search.written)
       findings = search.run()
-      if not options.pipeline { return fitting.describe(search, findings, sizes) }
-      fit = findings.fit else fail NoFit {}
-      if sizes.is_empty() { return syntax.write(fit) }
-      syntax.write(search.at_sizes(fit, sizes) else fail NoFit {})
+      offer = Offer.choose(search, findings.fit, sizes)
+      if options.pipeline { return syntax.write(offer.pipeline() else fail NoFit {}) }
+      fitting.describe(search, findings.shared_depths, offer)
     }
   }
 }
