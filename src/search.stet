@@ -1,5 +1,6 @@
-// Searches for the fewest bits that meet a goal. More bits can be worse, so no depth is ruled in or
-// out by its neighbors.
+// Searches for depths that meet a goal, where no one step has a bit to spare. Another mix of depths
+// may have fewer bits in total, or work where none is found. More bits can be worse, so no depth is
+// ruled in or out by its neighbors.
 import ./goal { Goal }
 import ./pipeline { Bits, Input, Pipeline, Step, max_bits }
 
@@ -18,6 +19,12 @@ fn Choice.has(self, bits: Bits) -> Bool {
   }
 }
 
+// What the claims mean by a free step: one that's neither listed as kept nor the last. It mustn't
+// call `is_free`, or the claims would share that function's slips.
+spec fn Search.may_change(self, index: Int) -> Bool {
+  0 <= index < @written.steps.size and not @kept.has(index) and index != @written.steps.size - 1
+}
+
 // Whether the step's depth may change. The last step's never does, since it's the output's.
 pub fn Search.is_free(self, index: Int) -> Bool {
   0 <= index < @written.steps.size - 1 and not @kept.has(index)
@@ -27,19 +34,18 @@ pub fn Search.free_step_count(self) -> Int {
   List.filled_by(@written.steps.size, index => index).count(index => @is_free(index))
 }
 
-// Whether the pipeline is the one that was written, apart from the depths of steps that are neither
-// listed as kept nor the last.
+// Whether the pipeline is the one that was written, apart from the depths of free steps.
 spec fn Search.permits(self, pipeline: Pipeline) -> Bool {
   pipeline.steps.size == @written.steps.size
     and pipeline == Pipeline { ..@written, steps: pipeline.steps }
     and every index, step in @written.steps {
-      is_kept = @kept.has(index) or index == @written.steps.size - 1
       pipeline.steps[index]
-        == if is_kept { step } else { Step { ..step, bits: pipeline.steps[index].bits } }
+        == if @may_change(index) { Step { ..step, bits: pipeline.steps[index].bits } } else { step }
     }
 }
 
-// Whether every free step has a depth that may be chosen.
+// Whether every free step has a depth that may be chosen. The search runs this to choose its
+// starts.
 fn Search.keeps_to(self, pipeline: Pipeline, choice: Choice) -> Bool {
   every index, step in pipeline.steps { not @is_free(index) or choice.has(step.bits) }
 }
@@ -53,7 +59,7 @@ spec fn Search.needs(self, pipeline: Pipeline, index: Int, bits: Bits, choice: C
 
 spec fn Search.is_fit(self, pipeline: Pipeline, choice: Choice) -> Bool {
   @permits(pipeline) and @goal.holds(pipeline) and every index, step in pipeline.steps {
-    if not @kept.has(index) and index != pipeline.steps.size - 1 {
+    if @may_change(index) {
       choice.has(step.bits) and @needs(pipeline, index, step.bits, choice)
     }
   }
@@ -62,7 +68,7 @@ spec fn Search.is_fit(self, pipeline: Pipeline, choice: Choice) -> Bool {
 pub fn Search.at_shared_depth(self, bits: Bits) -> Pipeline {
   claim @permits(result)
   claim every index, step in result.steps {
-    step.bits == bits or @kept.has(index) or index == result.steps.size - 1
+    if @may_change(index) { step.bits == bits }
   }
 
   var shared = copy @written
@@ -186,16 +192,18 @@ pub fn Search.run(self) -> Findings {
   @among(:any_depth)
 }
 
+// Whether every free step has one of the sizes. `keeps_to` asks the same, but it's code that the
+// search runs, so the promises about sizes use this, and a slip there can't change what they say.
 spec fn Search.has_sizes(self, pipeline: Pipeline, sizes: [Bits]) -> Bool {
   every index, step in pipeline.steps {
-    sizes.has(step.bits) or @kept.has(index) or index == pipeline.steps.size - 1
+    if @may_change(index) { sizes.has(step.bits) }
   }
 }
 
 // Whether each free step has the smallest of the sizes that are at least its depth in the fit.
 spec fn Search.is_rounded_up(self, sized: Pipeline, fit: Pipeline, sizes: [Bits]) -> Bool {
   sized.steps.size == fit.steps.size and every index, step in fit.steps {
-    if not @kept.has(index) and index < @written.steps.size - 1 {
+    if @may_change(index) {
       bits = sized.steps[index].bits
       sizes.has(bits)
         and bits >= step.bits
@@ -214,7 +222,7 @@ fn Search.rounded_up(self, fit: Pipeline, sizes: [Bits]) -> Pipeline? {
   }
 
   claim (result is none) == any index, step in fit.steps {
-    @is_free(index) and every size in sizes { size < step.bits }
+    @may_change(index) and every size in sizes { size < step.bits }
   }
 
   var sized = copy fit
