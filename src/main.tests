@@ -14,6 +14,10 @@ fn refused(message: Str) -> CommandResult {
   CommandResult { exit_code: 2, stderr: "pixel-lab: {message}\n" }
 }
 
+fn no_fit_found() -> CommandResult {
+  CommandResult { exit_code: 1, stderr: "pixel-lab: no fit found\n" }
+}
+
 test "trace shows each step, and who's to blame" with scenarios {
   with_tool(() => {
     expect run_command("trace faint 100 --opacity 2") == printed("""
@@ -469,8 +473,7 @@ test "the inverse of gamma 0.5 is gamma 2" with scenarios {
 
 test "premultiplying needs 16 bits" with scenarios {
   with_tool(() => {
-    steps = "opacity 8 bits, from 1 to 255\nmultiply by opacity\ndivide by opacity\n"
-    expect run_command("fit -", input: steps) == printed("""
+    expect run_command("fit -", input: faint) == printed("""
       Goal: a lossless round trip, at opacities 1 to 255 (of 255)
       As written: not met, since shade 1 at opacity 1/255 comes back as 0
       Shared depths that meet it: 16-32
@@ -602,8 +605,7 @@ test "the line about mixes comes last, however many sizes are listed" with scena
       "\nIt would change even with exact arithmetic.\nNot every mix of depths was tried.\n"
     )
     expect run_command("fit - --keep 1,1,3", input: steps).stdout.ends_with("exact arithmetic.\n")
-    expect run_command("fit - --pipeline", input: steps)
-      == CommandResult { exit_code: 1, stderr: "pixel-lab: no fit found\n" }
+    expect run_command("fit - --pipeline", input: steps) == no_fit_found()
   })
 }
 
@@ -725,8 +727,7 @@ test "--pipeline prints the fit, and a report on it agrees" with scenarios {
 test "with no fit, --pipeline prints nothing and exits with 1" with scenarios {
   with_tool(() => {
     steps = "multiply by 0.5\nconvert to 5 bits\n"
-    expect run_command("fit - --within 0.25 --pipeline", input: steps)
-      == CommandResult { exit_code: 1, stderr: "pixel-lab: no fit found\n" }
+    expect run_command("fit - --within 0.25 --pipeline", input: steps) == no_fit_found()
   })
 }
 
@@ -871,7 +872,7 @@ test "--pipeline prints what the search at the sizes found" with scenarios {
   })
 }
 
-test "sizes won't do if a step needs more than the largest" with scenarios {
+test "sizes that are all too small are turned down" with scenarios {
   with_tool(() => {
     steps = "table gamma 2.2\ntable gamma 1/2.2\n"
     expect run_command("fit - --sizes 8,10,16", input: steps) == printed("""
@@ -887,19 +888,17 @@ test "sizes won't do if a step needs more than the largest" with scenarios {
       Worst error: 0 levels, from shade 0
       No fit found at these sizes.
       """)
-    expect run_command("fit - --sizes 8,10,16 --pipeline", input: steps)
-      == CommandResult { exit_code: 1, stderr: "pixel-lab: no fit found\n" }
+    expect run_command("fit - --sizes 8,10,16 --pipeline", input: steps) == no_fit_found()
   })
 }
 
-test "sizes won't do if the extra bits miss the goal" with scenarios {
+test "a lone size that misses the goal is turned down, even above the fitted depth" with scenarios {
   with_tool(() => {
     steps = "convert to 5 bits\nconvert to 8 bits, round down\n"
     plain = run_command("fit -", input: steps).stdout
     expect run_command("fit - --sizes 10", input: steps)
       == printed("{plain}No fit found at these sizes.")
-    expect run_command("fit - --sizes 10 --pipeline", input: steps)
-      == CommandResult { exit_code: 1, stderr: "pixel-lab: no fit found\n" }
+    expect run_command("fit - --sizes 10 --pipeline", input: steps) == no_fit_found()
   })
 }
 
@@ -937,8 +936,7 @@ test "with no fit to begin with, sizes aren't mentioned" with scenarios {
       No fit found. At 32 bits, shade 1 at opacity 0/255 comes back as 0.
       It would change even with exact arithmetic.
       """)
-    expect run_command("fit - --sizes 8,16,32 --pipeline", input: steps)
-      == CommandResult { exit_code: 1, stderr: "pixel-lab: no fit found\n" }
+    expect run_command("fit - --sizes 8,16,32 --pipeline", input: steps) == no_fit_found()
   })
 }
 
