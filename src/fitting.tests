@@ -1,6 +1,5 @@
 import ./fraction { Fraction }
-import ./goal { Tolerance }
-import ./samples { Sample, SampleBits, SampleSearch, every_input }
+import ./samples { Sample, SampleBits, SampleSearch, every_input, within }
 
 fn answer(search: Search, sizes: List<Bits>? = none) -> Text {
   findings = search.run()
@@ -65,15 +64,15 @@ test "every miss reads as more than the tolerance" (sample: Sample, bits: Sample
   nearby = written.with_depth(0, each(written.steps[0].bits, bits, 32))
   scale = each(1000, 10_000)
   cut = in_levels(sweep.measure(nearby).worst, nearby.output_bits()).round(scale, :down)
-  tolerance = Tolerance.parse("{cut}/{scale}") else panic("a bad tolerance")
-  for line in answer(Search { written, goal: :within(tolerance), kept: [] }).lines() {
+  tolerance = Fraction(cut, scale)
+  for line in answer(Search { written, goal: within("{cut}/{scale}"), kept: [] }).lines() {
     (_, some(miss)) = line.cut_text(" is off by ") else continue
     printed = Fraction.parse(miss.cut(' ').0) else panic("an error can't be read")
     if miss.cut_text(" (exactly ") is (_, some(rest)) {
       exact = Fraction.parse(rest.cut(')').0) else panic("a fraction can't be read")
-      expect tolerance.levels.is_less(exact) and not tolerance.levels.is_less(printed)
+      expect tolerance.is_less(exact) and not tolerance.is_less(printed)
     } else {
-      expect tolerance.levels.is_less(printed)
+      expect tolerance.is_less(printed)
     }
   }
 }

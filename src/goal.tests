@@ -1,9 +1,5 @@
-import ./samples { Sample }
+import ./samples { Sample, within }
 import ./syntax
-
-fn within(written: Str) -> Goal {
-  :within(Tolerance.parse(written) else panic("a bad tolerance"))
-}
 
 fn Goal.passes(self, pipeline: Pipeline) -> Bool {
   var suspects = List<Input>()
@@ -36,8 +32,7 @@ test "the same codes at another depth aren't a round trip" {
 }
 
 test "a goal is met just when a report would name no miss" (sample: Sample) {
-  var tested = sample.pipeline()
-  tested.steps[tested.steps.size - 1].bits = tested.input_bits
+  tested = sample.round_trip()
   goal = each(Goal.lossless, within("0"), within("1/2"), within("2"))
   expect goal.passes(tested) == (goal.miss(tested) is none)
 }

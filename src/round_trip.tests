@@ -31,8 +31,7 @@ test "having no error doesn't make a round trip lossless" {
 }
 
 test "the counts agree with the verdict" (sample: Sample) {
-  var tested = sample.pipeline()
-  tested.steps[tested.steps.size - 1].bits = tested.input_bits
+  tested = sample.round_trip()
   changed = every_input(tested).filter(input => tested.output(input).code != input.shade)
   losses = count_losses(tested)
   expect losses.changed == changed.size

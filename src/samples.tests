@@ -1,4 +1,4 @@
-// Small pipelines for other tests to generate. Few bits keep it quick to try every input.
+// Small pipelines and goals for other tests to use. Few bits keep it quick to try every input.
 import ./fraction { Rounding }
 import ./goal { Goal, Tolerance }
 import ./pipeline { Pipeline }
@@ -54,6 +54,16 @@ pub fn Sample.pipeline(self) -> Pipeline {
   syntax.parse(text)
 }
 
+// The same pipeline, but ending at the depth that it began with.
+pub fn Sample.round_trip(self) -> Pipeline {
+  written = @pipeline()
+  written.with_depth(written.steps.size - 1, written.input_bits)
+}
+
+pub fn within(written: Str) -> Goal {
+  :within(Tolerance.parse(written) else panic("a bad tolerance"))
+}
+
 pub table SampleGoal | tolerance: Str? {
   lossless           | none
   exact              | "0"
@@ -65,16 +75,10 @@ pub table SampleGoal | tolerance: Str? {
 pub data SampleSearch { sample: Sample, goal: SampleGoal, kept_step: u8? }
 
 pub fn SampleSearch.search(self) -> Search {
-  var written = @sample.pipeline()
-  last = written.steps.size - 1
-  goal = if @goal.tolerance is some(tolerance) {
-    Goal.within(Tolerance.parse(tolerance) else panic("a bad tolerance"))
-  } else {
-    Goal.lossless
-  }
-
-  if goal is :lossless { written.steps[last].bits = written.input_bits }
-  kept: List<Size> = if @kept_step is some(number) { [Int(number) % (last + 1)] } else { [] }
+  goal = if @goal.tolerance is some(tolerance) { within(tolerance) } else { Goal.lossless }
+  written = if goal is :lossless { @sample.round_trip() } else { @sample.pipeline() }
+  count = written.steps.size
+  kept: List<Size> = if @kept_step is some(number) { [Int(number) % count] } else { [] }
   Search { written, goal, kept }
 }
 

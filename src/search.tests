@@ -1,10 +1,5 @@
-import ./goal { Tolerance }
-import ./samples { SampleSearch }
+import ./samples { SampleSearch, within }
 import ./syntax
-
-fn within(written: Str) -> Goal {
-  :within(Tolerance.parse(written) else panic("a bad tolerance"))
-}
 
 fn findings_on(description: Str, goal: Goal, kept: [Size] = []) -> Findings {
   Search { written: syntax.parse(description), goal, kept }.run()
