@@ -102,7 +102,7 @@ fn no_fit(search: Search) -> Text {
   widest = search.at_shared_depth(max_bits)
   input = search.goal.miss(widest) else panic("a shared depth meets the goal, and there's no fit")
   var text = "No fit found. At {max_bits} bits, {miss_name(search.goal, widest, input)}.\n"
-  if search.goal is :lossless and round_trip.changes_by_design(widest, input) {
+  if search.goal is :lossless and round_trip.changes_if_exact(widest, input) {
     text.add("It would change even with exact arithmetic.\n")
   }
 

@@ -42,7 +42,7 @@ pub spec fn Goal.holds(self, pipeline: Pipeline) -> Bool {
 
 // Only a round trip can be lossless.
 pub fn Goal.suits(self, pipeline: Pipeline) -> Bool {
-  self is :within(_) or pipeline.output_bits() == pipeline.input_bits
+  self is :within(_) or pipeline.is_round_trip()
 }
 
 fn Goal.allows(self, pipeline: Pipeline, input: Input) -> Bool {

@@ -13,6 +13,7 @@ import ./report
 import ./search { Search }
 import ./syntax
 import ./tracing
+import ./wording
 
 // Traces color values through a pipeline of rounded steps, and compares them with exact fractions.
 // FILE describes the pipeline, with a step on each line. Use - for standard input.
@@ -120,7 +121,7 @@ fn chosen_search(pipeline: Pipeline, options: Fitting) -> Search {
   }
 
   if search.goal.suits(pipeline) { return search }
-  depths = "{pipeline.input_bits}-bit shades come out as {pipeline.output_bits()}-bit ones"
+  depths = wording.depth_change(pipeline)
   fail Refusal { message: "this isn't a round trip, since {depths}. Set a goal with --within" }
 }
 

@@ -178,6 +178,13 @@ pub fn Pipeline.inputs_at(self, opacity: Code) -> List<Input> {
 pub fn Pipeline.input_count(self) -> Int { @shades().size() * @opacities.size() }
 pub fn Pipeline.output_bits(self) -> Bits { @steps[@steps.size - 1].bits }
 
+// Whether the pipeline ends at the depth that it began with, whatever its steps mean.
+pub fn Pipeline.is_round_trip(self) -> Bool {
+  claim result == (@steps[@steps.size - 1].bits == @input_bits)
+
+  @output_bits() == @input_bits
+}
+
 // Changes one step's depth. The steps after it keep theirs, even if they were inherited.
 pub fn Pipeline.with_depth(self, index: Size, bits: Bits) -> Pipeline {
   require index < @steps.size

@@ -56,7 +56,7 @@ fn losslessness(pipeline: Pipeline) -> Text {
   match round_trip.verdict(pipeline) {
     :lossless => "Round trip: lossless\n  All of {tested_inputs(pipeline)} come back unchanged.\n"
     :lossy(example) => "Round trip: lossy\n{indented(losses(pipeline, example))}"
-    :not_a_round_trip => "Round trip: none, since {pipeline.input_bits}-bit shades come out as {pipeline.output_bits()}-bit ones\n"
+    :not_a_round_trip => "Round trip: none, since {wording.depth_change(pipeline)}\n"
   }
 }
 
@@ -66,9 +66,9 @@ fn losses(pipeline: Pipeline, example: Input) -> Text {
   var text =
     "Inputs that change: {counts.changed.with_commas()} of {pipeline.input_count().with_commas()}. "
   text.add("The first is {name}, which comes back as {pipeline.output(example).code}.\n")
-  if counts.by_design > 0 {
+  if counts.changed_if_exact > 0 {
     text.add(
-      "Of those, {counts.by_design.with_commas()} would change even with exact arithmetic.\n"
+      "Of those, {counts.changed_if_exact.with_commas()} would change even with exact arithmetic.\n"
     )
   }
 

@@ -13,7 +13,7 @@ pub spec fn comes_back(pipeline: Pipeline, input: Input) -> Bool {
 }
 
 pub fn verdict(pipeline: Pipeline) -> Verdict {
-  claim (result is :not_a_round_trip) == (pipeline.output_bits() != pipeline.input_bits)
+  claim (result is :not_a_round_trip) == not pipeline.is_round_trip()
   claim if result is :lossless {
     every input: Input {
       if pipeline.tests(input) { comes_back(pipeline, input) }
@@ -24,7 +24,7 @@ pub fn verdict(pipeline: Pipeline) -> Verdict {
   claim never panics except ["deep recursion"]
   claim terminates
 
-  if pipeline.output_bits() != pipeline.input_bits { return :not_a_round_trip }
+  if not pipeline.is_round_trip() { return :not_a_round_trip }
   for opacity in pipeline.opacities.first..pipeline.opacities.last + 1 {
     for shade in 0..pipeline.shades().size() {
       // Every input that has been tried so far came back.
@@ -52,19 +52,19 @@ spec fn comes_back_if_exact(pipeline: Pipeline, input: Input) -> Bool {
 }
 
 // Whether the input would change even with exact arithmetic, which still has to round the output.
-pub fn changes_by_design(pipeline: Pipeline, input: Input) -> Bool {
-  require pipeline.tests(input), pipeline.output_bits() == pipeline.input_bits
+pub fn changes_if_exact(pipeline: Pipeline, input: Input) -> Bool {
+  require pipeline.tests(input), pipeline.is_round_trip()
   claim result == not comes_back_if_exact(pipeline, input)
 
   last = pipeline.steps[pipeline.steps.size - 1]
   pipeline.reference(input).round(white(last.bits), last.rounding) != input.shade
 }
 
-// `by_design` counts the changed inputs that would also change with exact arithmetic.
-pub data Losses { changed: Int = 0, by_design: Int = 0, lossless_opacities: List<Code> = [] }
+// `changed_if_exact` counts the changed inputs that would change even with exact arithmetic.
+pub data Losses { changed: Int = 0, changed_if_exact: Int = 0, lossless_opacities: List<Code> = [] }
 
 pub fn count_losses(pipeline: Pipeline) -> Losses {
-  require pipeline.output_bits() == pipeline.input_bits
+  require pipeline.is_round_trip()
 
   var losses = Losses {}
   for opacity in pipeline.opacities.first..=pipeline.opacities.last {
@@ -72,7 +72,7 @@ pub fn count_losses(pipeline: Pipeline) -> Losses {
       pipeline.inputs_at(opacity).filter(input => pipeline.output(input).code != input.shade)
     if changed.is_empty() { losses.lossless_opacities.push(opacity) }
     losses.changed += changed.size
-    losses.by_design += changed.count(input => changes_by_design(pipeline, input))
+    losses.changed_if_exact += changed.count(input => changes_if_exact(pipeline, input))
   }
 
   losses

@@ -26,7 +26,7 @@ test "having no error doesn't make a round trip lossless" {
   steps = "multiply by opacity, 16 bits\ndivide by opacity, 8 bits"
   expect verdict_on(steps) == :lossy(Input { shade: 1, opacity: 0 })
   losses = count_losses(syntax.parse(steps))
-  expect losses.changed == 255 and losses.by_design == 255
+  expect losses.changed == 255 and losses.changed_if_exact == 255
   expect verdict_on("opacity 8 bits, from 1 to 255\n{steps}") == :lossless
 }
 
@@ -55,5 +55,5 @@ test "the arithmetic isn't blamed for a change that more bits would mend" (
     narrow.output(input).code != input.shade and wide.output(input).code != input.shade
   })
 
-  expect count_losses(narrow).by_design == never_back
+  expect count_losses(narrow).changed_if_exact == never_back
 }

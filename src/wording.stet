@@ -29,6 +29,11 @@ pub fn opacity_range(pipeline: Pipeline) -> Text {
   "opacities {span.first} to {span.last} (of {white(pipeline.opacity_bits)})"
 }
 
+// Says why a pipeline isn't a round trip.
+pub fn depth_change(pipeline: Pipeline) -> Text {
+  "{pipeline.input_bits}-bit shades come out as {pipeline.output_bits()}-bit ones"
+}
+
 pub fn input_name(pipeline: Pipeline, input: Input) -> Text {
   "shade {input.shade}{at_opacity(pipeline, input.opacity)}"
 }

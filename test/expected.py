@@ -157,8 +157,8 @@ def round_trip(p):
     yield "Round trip: lossy"
     yield (f"Inputs that change: {len(changed):,} of {len(p.cases):,}. "
            f"The first is {case_name(p, changed[0])}, which comes back as {p.output(changed[0])}.")
-    if by_design := sum(map(p.changes_if_exact, changed)):
-        yield f"Of those, {by_design:,} would change even with exact arithmetic."
+    if changed_if_exact := sum(map(p.changes_if_exact, changed)):
+        yield f"Of those, {changed_if_exact:,} would change even with exact arithmetic."
     if lossless := set(p.opacities) - {opacity for _, opacity in changed}:
         yield f"Opacities where every shade comes back: {ranges(sorted(lossless))}."
 
