@@ -4,7 +4,7 @@ import ./distinct
 import ./fraction { Fraction }
 import ./pipeline { Code, Input, Pipeline }
 import ./survivors
-import ./wording { in_levels }
+import ./wording
 
 // Every row is padded to the widest, so a band with more runs of shades continues on further rows.
 const runs_per_row = 4
@@ -50,9 +50,8 @@ fn band_rows(pipeline: Pipeline, output: Code, inputs: [Input]) -> List<List<Tex
 }
 
 fn band_details(pipeline: Pipeline, output: Code, inputs: [Input]) -> List<Text> {
-  bits = pipeline.output_bits()
-  references = inputs.map(input => in_levels(pipeline.reference(input), bits))
-  drifts = inputs.map(input => in_levels(pipeline.drift(input), bits))
+  references = inputs.map(input => pipeline.in_output_levels(pipeline.reference(input)))
+  drifts = inputs.map(input => pipeline.in_output_levels(pipeline.drift(input)))
   var row: List<Text> = [
     "{output}",
     extent(references, reference => reference.decimal()),

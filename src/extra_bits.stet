@@ -4,7 +4,7 @@ import unicode
 import ./fraction { Fraction }
 import ./pipeline { Bits, Pipeline, max_bits }
 import ./sweep { Errors }
-import ./wording { in_levels }
+import ./wording
 
 pub type Extra = Int where 1 <= it < max_bits
 
@@ -78,8 +78,8 @@ pub fn advise(pipeline: Pipeline, baseline: Errors, extra: Extra) -> Text {
 
 // Errors stay in levels of the original output, even if the last step is widened.
 fn row(pipeline: Pipeline, name: Str, bits: Str, errors: Errors) -> List<Text> {
-  worst = in_levels(errors.worst, pipeline.output_bits())
-  mean = in_levels(errors.mean, pipeline.output_bits())
+  worst = pipeline.in_output_levels(errors.worst)
+  mean = pipeline.in_output_levels(errors.mean)
   [name, bits, worst.three_places(), mean.three_places()]
 }
 

@@ -7,7 +7,7 @@ import ./report
 import ./round_trip
 import ./search { Search }
 import ./sweep
-import ./wording { in_levels }
+import ./wording
 
 pub fn describe(search: Search, shared_depths: [Bits], offer: Offer) -> Text {
   as_written = if search.goal.miss(search.written) is some(input) {
@@ -47,7 +47,7 @@ fn miss_name(goal: Goal, pipeline: Pipeline, input: Input) -> Text {
   match goal {
     :lossless => "{name} comes back as {pipeline.output(input).code}"
     :within(tolerance) => {
-      error = in_levels(pipeline.error(input), pipeline.output_bits())
+      error = pipeline.in_output_levels(pipeline.error(input))
       reads_as_miss = tolerance.levels.is_less(error.as_printed())
       "{name} is off by {if reads_as_miss { wording.levels(error) } else { wording.exact_levels(error) }}"
     }

@@ -63,7 +63,7 @@ test "every miss reads as more than the tolerance" (sample: Sample, bits: Sample
   // The tolerance is an error that the search may meet, cut to three places or to four.
   nearby = written.with_depth(0, each(written.steps[0].bits, bits, 32))
   scale = each(1000, 10_000)
-  cut = in_levels(sweep.measure(nearby).worst, nearby.output_bits()).round(scale, :down)
+  cut = nearby.in_output_levels(sweep.measure(nearby).worst).round(scale, :down)
   tolerance = Fraction(cut, scale)
   for line in answer(Search { written, goal: within("{cut}/{scale}"), kept: [] }).lines() {
     (_, some(miss)) = line.cut_text(" is off by ") else continue

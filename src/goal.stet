@@ -5,7 +5,6 @@ import ./pipeline { Code, Input, Pipeline }
 import ./rational { Rational, whole }
 import ./round_trip
 import ./sweep
-import ./wording { in_levels }
 
 // The worst error that's allowed, in levels of the output, and how the user wrote it.
 pub data Tolerance { levels: Fraction, written: Text }
@@ -52,7 +51,7 @@ fn Goal.allows(self, pipeline: Pipeline, input: Input) -> Bool {
   match self {
     :lossless => @suits(pipeline) and pipeline.output(input).code == input.shade
     :within(tolerance) => {
-      not tolerance.levels.is_less(in_levels(pipeline.error(input), pipeline.output_bits()))
+      not tolerance.levels.is_less(pipeline.in_output_levels(pipeline.error(input)))
     }
   }
 }

@@ -4,7 +4,7 @@ import unicode
 import ./fraction { Fraction }
 import ./pipeline { Bits, Pipeline, Span, white }
 import ./sweep
-import ./wording { in_levels }
+import ./wording
 
 const max_columns = 32
 const max_rows = 16
@@ -62,13 +62,12 @@ const legend = """
   """
 
 fn draw_row(pipeline: Pipeline, row: Row) -> List<Text> {
-  bits = pipeline.output_bits()
   cells = divide(row.shades, max_columns)
     .map(shades => sweep.measure_block(pipeline, shades, row.opacities))
   [
     wording.span_name(row.label),
-    cells.map(cell => size_symbol(in_levels(cell.worst, bits))).join(""),
-    cells.map(cell => lean_symbol(cell.mean_drift, bits)).join(""),
+    cells.map(cell => size_symbol(pipeline.in_output_levels(cell.worst))).join(""),
+    cells.map(cell => lean_symbol(cell.mean_drift, pipeline.output_bits())).join(""),
   ]
 }
 

@@ -23,6 +23,9 @@ pub fn white(bits: Bits) -> Code {
   (1 << bits) - 1
 }
 
+// Measures a value in levels, which are the gaps between neighboring codes at this depth.
+pub fn in_levels(value: Fraction, bits: Bits) -> Fraction { value.mul(Fraction(white(bits))) }
+
 pub data Pixel { code: Code, bits: Bits } where code <= white(bits)
 
 pub fn Pixel.value(self) -> Fraction {
@@ -177,6 +180,10 @@ pub fn Pipeline.inputs_at(self, opacity: Code) -> List<Input> {
 
 pub fn Pipeline.input_count(self) -> Int { @shades().size() * @opacities.size() }
 pub fn Pipeline.output_bits(self) -> Bits { @steps[@steps.size - 1].bits }
+
+pub fn Pipeline.in_output_levels(self, value: Fraction) -> Fraction {
+  in_levels(value, @output_bits())
+}
 
 // Whether the pipeline ends at the depth that it began with, whatever its steps mean.
 pub fn Pipeline.is_round_trip(self) -> Bool {

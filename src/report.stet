@@ -8,7 +8,7 @@ import ./round_trip
 import ./survivors { Census }
 import ./sweep { Errors }
 import ./tracing
-import ./wording { in_levels, indented }
+import ./wording { indented }
 
 pub fn full_report(pipeline: Pipeline, extra: Extra) -> Text {
   errors = sweep.measure(pipeline)
@@ -38,7 +38,7 @@ fn coverage(pipeline: Pipeline) -> Text {
 }
 
 pub fn worst_error_line(pipeline: Pipeline, errors: Errors, label: Str = "Worst error") -> Text {
-  worst = in_levels(errors.worst, pipeline.output_bits())
+  worst = pipeline.in_output_levels(errors.worst)
   input = wording.input_name(pipeline, errors.worst_input)
   "{label}: {wording.exact_levels(worst)}, from {input}\n"
 }
@@ -46,7 +46,7 @@ pub fn worst_error_line(pipeline: Pipeline, errors: Errors, label: Str = "Worst 
 fn worst_error(pipeline: Pipeline, errors: Errors) -> Text {
   heading = worst_error_line(pipeline, errors)
   if errors.worst.sign() == 0 { return heading + indented("Every output is exact.") }
-  mean = in_levels(errors.mean, pipeline.output_bits())
+  mean = pipeline.in_output_levels(errors.mean)
   heading
     + tracing.walk_through(pipeline, errors.worst_input)
     + indented("Over all inputs, the mean error is {mean.three_places()} levels.")

@@ -1,6 +1,6 @@
+import ./pipeline { in_levels }
 import ./samples { Sample, every_input }
 import ./syntax
-import ./wording { in_levels }
 
 test "the worst input is the first that no other one beats" (sample: Sample) {
   tested = sample.pipeline()

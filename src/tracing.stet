@@ -1,8 +1,8 @@
 // Shows what each step does to one input.
 import unicode
 import ./blame
-import ./pipeline { Code, Input, Pipeline, white }
-import ./wording { in_levels }
+import ./pipeline { Code, Input, Pipeline, in_levels, white }
+import ./wording
 
 pub fn walk_through(pipeline: Pipeline, input: Input) -> Text {
   var rows: List<List<Text>> = [["step", "round", "reference", "unrounded", "stored", "blame"]]
@@ -18,7 +18,7 @@ pub fn walk_through(pipeline: Pipeline, input: Input) -> Text {
       in_levels(reference, step.bits).decimal(),
       in_levels(unrounded, step.bits).decimal(),
       "{pipeline.stored_after(input, index + 1).code}/{white(step.bits)}",
-      wording.signed(in_levels(shares[index], pipeline.output_bits())),
+      wording.signed(pipeline.in_output_levels(shares[index])),
     ])
   }
 
@@ -29,7 +29,7 @@ pub fn walk_through(pipeline: Pipeline, input: Input) -> Text {
 fn verdict(pipeline: Pipeline, input: Input) -> Text {
   output = pipeline.output(input)
   culprit = blame.culprit(pipeline, input) else return "The output, {output.code}, is exact."
-  drift = in_levels(pipeline.drift(input), output.bits)
+  drift = pipeline.in_output_levels(pipeline.drift(input))
   direction = if drift.sign() > 0 { "light" } else { "dark" }
   """
     The output, {output.code}, is {wording.levels(drift.abs())} too {direction}.

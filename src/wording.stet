@@ -1,9 +1,6 @@
 // How the commands write numbers, inputs and steps.
 import ./fraction { Fraction }
-import ./pipeline { Bits, Code, Input, Pipeline, Span, white }
-
-// Measures a value in levels, which are the gaps between neighboring codes at this depth.
-pub fn in_levels(value: Fraction, bits: Bits) -> Fraction { value.mul(Fraction(white(bits))) }
+import ./pipeline { Code, Input, Pipeline, Span, white }
 
 pub fn signed(number: Fraction) -> Text {
   if number.sign() > 0 { "+{number.decimal()}" } else { number.decimal() }
