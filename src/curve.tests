@@ -1,6 +1,6 @@
 test "a table is exact at its entries, and straight between them" {
   zigzag = Curve { entries: [2, 10, 0], scale: 10 }
-  values = [0, 1, 2, 3, 4].map(quarters => zigzag.look_up(Fraction(quarters, 4)).lowest_terms())
+  values = [0, 1, 2, 3, 4].map(quarters => zigzag.look_up(Fraction(quarters, 4)).ratio_text())
   expect values == ["1/5", "3/5", "1", "1/2", "0"]
 }
 

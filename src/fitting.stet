@@ -3,7 +3,6 @@ import unicode
 import ./goal { Goal }
 import ./offer { Offer }
 import ./pipeline { Bits, Code, Input, Pipeline, max_bits }
-import ./report
 import ./round_trip
 import ./search { Search }
 import ./sweep
@@ -60,7 +59,7 @@ fn outcome(search: Search, offer: Offer) -> Text {
     :fitted(fit) => fitted_depths(search, fit, [("fitted", fit)])
     :sized(fit, sized) => {
       fitted_depths(search, fit, [("fitted", fit), ("size", sized)])
-        + report.worst_error_line(sized, sweep.measure(sized), "Worst error at these sizes")
+        + wording.worst_error_line(sized, sweep.measure(sized), "Worst error at these sizes")
     }
     :no_fit_at_sizes(fit, different_sizes) => {
       fitted_depths(search, fit, [("fitted", fit)])
@@ -88,7 +87,7 @@ fn fitted_depths(search: Search, fit: Pipeline, columns: [(Str, Pipeline)]) -> T
 
   alignments: List<unicode.Align> = [:left, :right] + List.filled(columns.size, :right)
   listing = wording.indented(unicode.format_table(rows, alignments))
-  "Fitted depths\n{listing}\n{report.worst_error_line(fit, sweep.measure(fit))}"
+  "Fitted depths\n{listing}\n{wording.worst_error_line(fit, sweep.measure(fit))}"
 }
 
 // Returns none if this free step has just 1 bit.

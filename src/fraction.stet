@@ -216,8 +216,13 @@ pub fn Fraction.round(self, scale: Int, rule: Rounding) -> Int {
 // Returns the nearest float, or none if that would be infinite.
 pub fn Fraction.to_float(self) -> F64? { @numerator.divide_to_float(@denominator) }
 
+pub fn Fraction.is_whole(self) -> Bool {
+  parts = @numerator.div_rem_floor(@denominator) else panic("a denominator is 0")
+  parts.remainder.is_zero()
+}
+
 // Writes the fraction in lowest terms, as in "-3/4" or "2".
-pub fn Fraction.lowest_terms(self) -> Text {
+pub fn Fraction.ratio_text(self) -> Text {
   common = @numerator.magnitude.gcd(@denominator.magnitude).to_integer()
   top = @numerator.div_rem_floor(common) else panic("a denominator is 0")
   bottom = @denominator.div_rem_floor(common) else panic("a denominator is 0")

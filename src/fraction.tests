@@ -1,12 +1,12 @@
 test "arithmetic is exact" {
   third = Fraction(1, 3)
   half = Fraction(2, 4)
-  expect third.add(half).lowest_terms() == "5/6"
-  expect third.sub(half).lowest_terms() == "-1/6"
-  expect third.sub(half).abs().lowest_terms() == "1/6"
-  expect third.mul(half).lowest_terms() == "1/6"
-  expect half.div(third).lowest_terms() == "3/2"
-  expect half.sub(half).lowest_terms() == "0"
+  expect third.add(half).ratio_text() == "5/6"
+  expect third.sub(half).ratio_text() == "-1/6"
+  expect third.sub(half).abs().ratio_text() == "1/6"
+  expect third.mul(half).ratio_text() == "1/6"
+  expect half.div(third).ratio_text() == "3/2"
+  expect half.sub(half).ratio_text() == "0"
   expect third.is_less(half) and not half.is_less(Fraction(1, 2))
   expect half.equals(Fraction(1, 2)) and not half.equals(third)
 }
@@ -14,10 +14,16 @@ test "arithmetic is exact" {
 test "nothing is lost when the numbers outgrow a machine word" {
   var value = Fraction(1, 3)
   for _ in 0..20 { value = value.mul(Fraction(254, 255)) }
-  expect value.lowest_terms().size > 90
+  expect value.ratio_text().size > 90
   for _ in 0..20 { value = value.div(Fraction(254, 255)) }
-  expect value.lowest_terms() == "1/3"
+  expect value.ratio_text() == "1/3"
   expect value.round(255, each(Rounding.all)) == 85
+}
+
+test "a fraction is whole in any terms" (top: i32, bottom: u8) {
+  divisor = Int(bottom) + 1
+  expect Fraction(top, divisor).is_whole() == (top % divisor == 0)
+  expect Fraction(top * divisor, divisor).is_whole()
 }
 
 fn rounded_quarters(rule: Rounding) -> List<Int> {
@@ -41,7 +47,7 @@ test "a decimal keeps its zeros if it isn't exact" {
 }
 
 test "a number may be a decimal, a percentage or a ratio" {
-  expect Fraction.parse(each("0.25", ".25", "25%", "64/256", "0.5/2"))?.lowest_terms() == "1/4"
-  expect Fraction.parse("0.00000000000000000001")?.lowest_terms() == "1/100000000000000000000"
+  expect Fraction.parse(each("0.25", ".25", "25%", "64/256", "0.5/2"))?.ratio_text() == "1/4"
+  expect Fraction.parse("0.00000000000000000001")?.ratio_text() == "1/100000000000000000000"
   expect Fraction.parse(each("", ".", "%", "-1", "1/0", "1/", "1/2/3", "1.2.3", "1e3")) is none
 }

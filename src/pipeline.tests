@@ -1,5 +1,5 @@
 fn result_of(operation: Operation, value: Fraction, opacity: Fraction) -> Text {
-  operation.apply(value, opacity).lowest_terms()
+  operation.apply(value, opacity).ratio_text()
 }
 
 test "each operation follows its formula" {

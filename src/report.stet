@@ -37,14 +37,8 @@ fn coverage(pipeline: Pipeline) -> Text {
     """
 }
 
-pub fn worst_error_line(pipeline: Pipeline, errors: Errors, label: Str = "Worst error") -> Text {
-  worst = pipeline.in_output_levels(errors.worst)
-  input = wording.input_name(pipeline, errors.worst_input)
-  "{label}: {wording.exact_levels(worst)}, from {input}\n"
-}
-
 fn worst_error(pipeline: Pipeline, errors: Errors) -> Text {
-  heading = worst_error_line(pipeline, errors)
+  heading = wording.worst_error_line(pipeline, errors)
   if errors.worst.sign() == 0 { return heading + indented("Every output is exact.") }
   mean = pipeline.in_output_levels(errors.mean)
   heading

@@ -11,7 +11,7 @@ test "a shade survives if no lower one has the same value" (sample: Sample) {
       expect count == inputs.count(input => not codes[..input.shade].has(codes[input.shade]))
     }
 
-    values = inputs.map(input => tested.reference(input).lowest_terms())
+    values = inputs.map(input => tested.reference(input).ratio_text())
     expect census.exact == Set.of(values).size
   }
 }

@@ -12,10 +12,10 @@ test "the worst input is the first that no other one beats" (sample: Sample) {
 
 test "multiplying by opacity is off by under half a level, or under one if it rounds down" {
   nearest = measure(syntax.parse("multiply by opacity"))
-  expect in_levels(nearest.worst, 8).lowest_terms() == "127/255"
+  expect in_levels(nearest.worst, 8).ratio_text() == "127/255"
   expect nearest.worst_input == Input { shade: 127, opacity: 1 }
   down = measure(syntax.parse("multiply by opacity, round down"))
-  expect in_levels(down.worst, 8).lowest_terms() == "254/255"
+  expect in_levels(down.worst, 8).ratio_text() == "254/255"
 }
 
 test "the very last input is tried, and the mean covers them all" {

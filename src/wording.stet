@@ -1,6 +1,7 @@
-// How the commands write numbers, inputs and steps.
+// How the commands write numbers, inputs, steps and the lines that they share.
 import ./fraction { Fraction }
 import ./pipeline { Code, Input, Pipeline, Span, white }
+import ./sweep { Errors }
 
 pub fn signed(number: Fraction) -> Text {
   if number.sign() > 0 { "+{number.decimal()}" } else { number.decimal() }
@@ -12,8 +13,8 @@ pub fn levels(number: Fraction) -> Text {
 
 // Adds the fraction, unless the number is whole.
 pub fn exact_levels(number: Fraction) -> Text {
-  ratio = number.lowest_terms()
-  if ratio.contains("/") { "{levels(number)} (exactly {ratio})" } else { levels(number) }
+  if number.is_whole() { return levels(number) }
+  "{levels(number)} (exactly {number.ratio_text()})"
 }
 
 // Returns " at opacity 3/255", or nothing if the opacity makes no difference.
@@ -33,6 +34,11 @@ pub fn depth_change(pipeline: Pipeline) -> Text {
 
 pub fn input_name(pipeline: Pipeline, input: Input) -> Text {
   "shade {input.shade}{at_opacity(pipeline, input.opacity)}"
+}
+
+pub fn worst_error_line(pipeline: Pipeline, errors: Errors, label: Str = "Worst error") -> Text {
+  worst = exact_levels(pipeline.in_output_levels(errors.worst))
+  "{label}: {worst}, from {input_name(pipeline, errors.worst_input)}\n"
 }
 
 pub fn step_name(pipeline: Pipeline, index: Size) -> Text {
