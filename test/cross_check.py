@@ -1,36 +1,22 @@
 #!/usr/bin/env python3
 """Compares what the built program, $PROGRAM, prints with the answers of model.py."""
-import os
 import random
-import subprocess
-from itertools import zip_longest
 
 import expected
 from model import OPERATIONS, ROUNDING, Pipeline, white
+from program import compare
 
 draw = random.Random(1)
 
 
-def run(p, command, *args):
-    return subprocess.run([os.environ["PROGRAM"], command, "-", *map(str, args)], input=p.text(),
-                          encoding="utf-8", stdout=subprocess.PIPE, check=True).stdout
-
-
-def compare(p, args, lines):
-    printed = run(p, *args)
-    for got, wanted in zip_longest(filter(None, printed.splitlines()), lines, fillvalue=""):
-        assert got.split() == wanted.split(), \
-            f"expected {wanted!r}, not {got!r}, from {args} on\n{p.text()}\n{printed}"
-
-
 def check(p):
     extra = draw.choice([1, 4, 4, 31])
-    compare(p, ["report", "--extra-bits", extra], expected.report(p, extra))
+    compare(p.text(), ["report", "-", "--extra-bits", extra], expected.report(p, extra))
     opacity = draw.choice(p.opacities)
     option = ["--opacity", opacity] * p.uses_opacity
-    compare(p, ["shades", *option], expected.shades(p, opacity))
+    compare(p.text(), ["shades", "-", *option], expected.shades(p, opacity))
     traced = draw.choices(p.shades, k=draw.randint(1, 3))
-    compare(p, ["trace", *traced, *option], expected.trace(p, traced, opacity))
+    compare(p.text(), ["trace", "-", *traced, *option], expected.trace(p, traced, opacity))
 
 
 def random_pipeline():

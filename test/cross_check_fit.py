@@ -1,35 +1,25 @@
 #!/usr/bin/env python3
 """Compares what `fit` prints with the search in model.py, and has a report confirm each fit."""
-import os
 import random
 import re
-import subprocess
 from fractions import Fraction as F
 
 import expected
 from model import OPERATIONS, ROUNDING, Pipeline, Search
+from program import compare, run
 
-draw, draw_sizes, draw_close = random.Random(1), random.Random(2), random.Random(3)
-
-
-def run(text, *args):
-    return subprocess.run([os.environ["PROGRAM"], *args], input=text, encoding="utf-8", capture_output=True)
-
-
-def compare(p, args, exit_code, lines):
-    answer = run(p.text(), *args)
-    printed = [" ".join(line.split()) for line in answer.stdout.splitlines() if line]
-    wanted = [line.strip() for line in lines]
-    assert (answer.returncode, printed) == (exit_code, wanted), \
-        f"expected {wanted} from {args} on\n{p.text()}\n{answer.stdout}{answer.stderr}"
-    return answer.stdout
+# Each kind of choice has its own stream, so that a change in how one is drawn leaves the others as
+# they were. With one stream, trying one more list of sizes would replace all the later pipelines.
+draw = random.Random(1)  # the pipelines, goals and kept steps
+draw_sizes = random.Random(2)  # the lists for --sizes
+draw_close = random.Random(3)  # which searches are repeated with a tolerance close to the worst error
 
 
 def check(p, within, kept):
     args = ["fit", "-"] + ["--within", within] * bool(within) + ["--keep", ",".join(map(str, kept))] * bool(kept)
     search = Search(p, within, kept)
     if not search.free:
-        compare(p, args, 2, [])
+        compare(p.text(), args, [], exit_code=2)
         return
     check_answers(search, args, [])
     lists = [[draw_sizes.randint(1, draw_sizes.choice([8, 32])) for _ in range(draw_sizes.randint(1, 4))]
@@ -40,13 +30,13 @@ def check(p, within, kept):
 
 def check_answers(search, args, sizes):
     p, within = search.written, search.within
-    compare(p, args, 0, expected.fit(search, sizes))
+    compare(p.text(), args, expected.fit(search, sizes))
     depths = search.at_sizes(sizes) if sizes else search.fit
     if not depths:
-        compare(p, args + ["--pipeline"], 1, [])
+        compare(p.text(), args + ["--pipeline"], [], exit_code=1)
         return
-    fitted = compare(p, args + ["--pipeline"], 0, expected.written_out(search.at(depths)))
-    report = run(fitted, "report", "-").stdout
+    fitted = compare(p.text(), args + ["--pipeline"], expected.written_out(search.at(depths)))
+    report = run(fitted, ["report", "-"])
     levels, exactly = re.search(r"Worst error: (\S+) levels?(?: \(exactly (\S+)\))?", report).groups()
     assert F(exactly or levels) <= F(within) if within else "Round trip: lossless" in report, report
 

@@ -102,15 +102,18 @@ def tested_inputs(p):
     return f"shades 0 to {p.shades[-1]}" + at_opacities(p) * p.uses_opacity
 
 
-def worst_error(p):
-    case = max(p.cases, key=p.error)
-    worst = p.error(case)
+def worst_error_line(p, heading="Worst error"):
+    worst = p.worst_error()
     exactly = f" (exactly {worst})" * (worst.denominator > 1)
-    yield f"Worst error: {counted(worst, 'level')}{exactly}, from {case_name(p, case)}"
-    if not worst:
+    return f"{heading}: {counted(worst, 'level')}{exactly}, from {case_name(p, p.worst_case())}"
+
+
+def worst_error(p):
+    yield worst_error_line(p)
+    if not p.worst_error():
         yield "Every output is exact."
         return
-    yield from walk_through(p, case)
+    yield from walk_through(p, p.worst_case())
     yield f"Over all inputs, the mean error is {three_places(p.mean_error())} levels."
 
 
@@ -236,9 +239,9 @@ def fit(search, sizes):
         fewer = miss(search, search.changed(search.fit, [i], bits - 1)) if i in search.free and bits > 1 else ""
         size = f"{sized[i]} " if sized and i in search.free else ""
         yield f"{i + 1}. {label(step)} {step.bits} {bits if i in search.free else 'kept'} {size}{fewer}"
-    yield next(worst_error(search.at(search.fit)))
+    yield worst_error_line(search.at(search.fit))
     if sized:
-        yield next(worst_error(search.at(sized))).replace("Worst error:", "Worst error at these sizes:")
+        yield worst_error_line(search.at(sized), "Worst error at these sizes")
     elif sizes:
         yield "No fit found at these sizes."
         if len(search.free) >= 2 and len(set(sizes)) >= 2:

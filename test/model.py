@@ -121,6 +121,9 @@ class Pipeline:
     def error(self, case):
         return abs(self.drift[case])
 
+    def worst_case(self):
+        return max(self.cases, key=self.error)
+
     def worst_error(self):
         return max(map(self.error, self.cases))
 
@@ -166,7 +169,7 @@ class Search:
         p = self.at(depths)
         if self.within is None:
             return next((case for case in p.cases if p.output(case) != case[0]), None)
-        return max(p.cases, key=p.error) if p.worst_error() > F(self.within) else None
+        return p.worst_case() if p.worst_error() > F(self.within) else None
 
     def meets(self, depths):
         return self.miss(depths) is None
