@@ -43,7 +43,6 @@ These are the rules that neither SPEC.md nor README.md gives.
 - A pipeline's size has no limit.
 - `input` and `opacity` lines come before the steps.
 - A gamma above about 1.8 × 10³⁰⁸ is refused, and so is its reciprocal, with the same message as 0.
-- A table's distance from the ideal curve isn't rounding error.
 
 ### Opacities and round trips
 - An `opacity` line or `--opacity` is refused if no step uses the opacity. `shades` and `trace` require
@@ -55,9 +54,8 @@ These are the rules that neither SPEC.md nor README.md gives.
   written out.
 
 ### Blame and ties
-- A step is blamed for all the shades that merge at it, also by clipping. The "if exact" column shows
-  what would merge anyway. The step that's most to blame for merged shades is the one that loses the
-  most, added up over all tested opacities.
+- A step is blamed for all the shades that merge at it, also by clipping. The step that's most to
+  blame for merged shades is the one that loses the most, added up over all tested opacities.
 - If inputs tie for the worst error, the one with the lowest opacity is named, and then the lowest
   shade. If steps tie for blame or for help from extra bits, the earliest is named.
 - Mean errors that are within about 2^-59 of white of each other count as a tie, since means are
